@@ -1,0 +1,182 @@
+// Reads the procedure language, which README.md describes.
+import unicode
+import ./procedure { Event, Gap, Procedure, SignedMinutes, Task, max_minutes, start }
+
+// `line` is none if the mistake is in the file as a whole.
+pub data Mistake { line: Int?, message: Text }
+
+pub Mistake is Shown {
+  fn text(self) -> Text {
+    if @line is some(line) { "line {line}: {@message}" } else { @message }
+  }
+}
+
+type BadLine { message: Text }
+type Range { least: SignedMinutes, most: SignedMinutes? }
+
+type Parser {
+  procedure: Procedure = Procedure { names: [], gaps: [], tasks: [] },
+  events: Map<Text, Event> = Map(),
+  chosen_at: Map<Event, Int> = Map(),  // the line of a `choose` that ends at the event
+}
+
+const byte_order_mark = "\u{feff}"
+
+// Fails with the first mistake.
+pub fn parse(source: [u8]) -> Procedure {
+  var parser = Parser {}
+  for index, bytes in lines_of(source) {
+    line = index + 1
+    parser.add_line(bytes, line) catch e { fail Mistake { line, message: e.message } }
+  }
+
+  if parser.events.is_empty() {
+    fail Mistake { line: none, message: "the procedure is empty: begin it with `start NAME`" }
+  }
+
+  take parser.procedure
+}
+
+fn lines_of(source: [u8]) -> List<[u8]> {
+  (source.strip_prefix(byte_order_mark) else source).split('\n').map(line => line.trim())
+}
+
+fn statement_in(line: [u8]) -> Str {
+  // In a file whose lines end with CR alone, the first comment would hide the rest.
+  if line.has('\r') {
+    fail BadLine { message: "lines have to end with LF or CR LF" }
+  }
+
+  line.cut('#').0.trim().utf8() else fail BadLine { message: "this line isn't UTF-8" }
+}
+
+fn Parser.add_line(edit self, bytes: [u8], line: Int) {
+  spaced = statement_in(bytes).replace("->", " -> ").replace(":", " : ")
+  words = spaced.words().list()
+  keyword = words.first() else return
+  if @events.is_empty() != (keyword == "start") {
+    fail BadLine { message: "a procedure has one `start NAME`, before its other statements" }
+  }
+
+  match words {
+    ["start", name] => @add_event(name)
+    ["event", _, ..] => for name in words[1..] { @add_event(name) }
+    ["observe", from, "->", to, ":", ..] =>
+      @add_task(@event(from), @event(to), parse_duration(words[5..]), line)
+    ["choose", from, "->", to, ":", ..] =>
+      @add_choice(@event(from), @event(to), parse_duration(words[5..]), line)
+    ["gap", from, "->", to, ":", ..] =>
+      @add_gap(@event(from), @event(to), parse_range(words[5..]), line)
+    ["deadline", name, ":", minute] =>
+      @add_gap(start, @event(name), parse_range(["at", "most", minute]), line)
+    else => fail BadLine { message: "expected {expected_form(keyword)}" }
+  }
+}
+
+fn expected_form(keyword: Str) -> Text {
+  match keyword {
+    "start" => "`start NAME`"
+    "event" => "`event NAME ...`"
+    "observe" | "choose" | "gap" => "`{keyword} EVENT -> EVENT: RANGE`"
+    "deadline" => "`deadline EVENT: MINUTE`"
+    else => "event, observe, choose, gap or deadline"
+  }
+}
+
+fn Parser.add_event(edit self, name: Str) {
+  if not name.chars.all(is_name_char) {
+    fail BadLine { message: "a name is made of letters, digits and _ - ' ." }
+  }
+
+  if @events.has(name) {
+    fail BadLine { message: "there's already an event named {name}" }
+  }
+
+  @events[name] = @procedure.names.size
+  @procedure.names.push(name)
+}
+
+fn is_name_char(char: Char) -> Bool {
+  match char {
+    'a'..='z' | 'A'..='Z' | '0'..='9' | '_' | '-' | '\'' | '.' => true
+    // Other scripts need more than letters, such as a macron that's typed by itself.
+    else => Int(char) > 127 and unicode.is_printable(char) and not char.is_space()
+  }
+}
+
+fn Parser.event(self, name: Str) -> Event {
+  @events.get(name) else fail BadLine { message: "no event named {name} is declared above" }
+}
+
+fn Parser.add_gap(edit self, from: Event, to: Event, range: Range, line: Int) {
+  if from == to {
+    fail BadLine { message: "{@procedure.names[to]} is timed from itself" }
+  }
+
+  @procedure.gaps.push(Gap { from, to, least: range.least, most: range.most, line })
+}
+
+fn Parser.add_choice(edit self, from: Event, to: Event, range: Range, line: Int) {
+  if @procedure.task_ending_at(to) is some(task) {
+    name = @procedure.names[to]
+    fail BadLine { message: "staff can't choose when {name} happens: line {task.line} observes it" }
+  }
+
+  @add_gap(from, to, range, line)
+  @chosen_at[to] = line
+}
+
+fn Parser.add_task(edit self, from: Event, to: Event, range: Range, line: Int) {
+  longest = range.most else fail BadLine { message: "an observed task needs a longest time" }
+  name = @procedure.names[to]
+  if to == start { fail BadLine { message: "a task can't end at the start" } }
+  if @procedure.task_ending_at(to) is some(task) {
+    fail BadLine { message: "{name} already ends the task on line {task.line}" }
+  }
+
+  if @chosen_at.get(to) is some(choice) {
+    fail BadLine { message: "{name} can't be observed: line {choice} has staff choose it" }
+  }
+
+  if @first_cause(from) == to {
+    fail BadLine { message: "this task could only begin once it had ended" }
+  }
+
+  @procedure.tasks.push(Task { from, to, shortest: range.least, longest, line })
+}
+
+// Follows a run of observed tasks back to the event with which staff set it off.
+fn Parser.first_cause(self, event: Event) -> Event {
+  var cause = event
+  while @procedure.task_ending_at(cause) is some(task) { cause = task.from }
+  cause
+}
+
+fn parse_duration(words: [Str]) -> Range {
+  range = parse_range(words)
+  if range.least < 0 { fail BadLine { message: "a duration can't be negative" } }
+  range
+}
+
+fn parse_range(words: [Str]) -> Range {
+  range = match words {
+    [least, "to", most] => Range { least: parse_minutes(least), most: parse_minutes(most) }
+    ["exactly", time] => Range { least: parse_minutes(time), most: parse_minutes(time) }
+    ["at", "least", least] => Range { least: parse_minutes(least), most: none }
+    ["at", "most", most] => Range { least: 0, most: parse_minutes(most) }
+    else => fail BadLine { message: "expected `N to N`, `exactly N`, `at least N` or `at most N`" }
+  }
+
+  if range.most is some(most) and most < range.least {
+    fail BadLine { message: "the range from {range.least} to {most} is empty" }
+  }
+
+  range
+}
+
+fn parse_minutes(word: Str) -> SignedMinutes {
+  if word.to_int() is some(number) and SignedMinutes.of(number) is some(minutes) { return minutes }
+  fail BadLine {
+    message: "expected whole minutes, up to {max_minutes.with_commas()}, but found {word}",
+  }
+}

@@ -1,0 +1,92 @@
+test "each statement is read" {
+  procedure = parse("""
+    # A comment, and then a blank line
+
+    start shift
+    event release burst  bulletin
+    choose shift -> release: 10 to 20  # another comment
+    observe release->burst:70 to 110
+    gap burst -> bulletin: at least -5
+    deadline bulletin: 150
+    """)
+  expect procedure == Procedure {
+    names: ["shift", "release", "burst", "bulletin"],
+    gaps: [
+      Gap { from: 0, to: 1, least: 10, most: 20, line: 5 },
+      Gap { from: 2, to: 3, least: -5, most: none, line: 7 },
+      Gap { from: 0, to: 3, least: 0, most: 150, line: 8 },
+    ],
+    tasks: [Task { from: 1, to: 2, shortest: 70, longest: 110, line: 6 }],
+  }
+}
+
+expect parse_range(["exactly", "7"]) == Range { least: 7, most: 7 }
+expect parse_range(["at", "most", "7"]) == Range { least: 0, most: 7 }
+
+expect parse_range(["-999999999", "to", "999999999"])
+  == Range { least: -999_999_999, most: 999_999_999 }
+
+test "a file may come from Windows, and a name may be in any language" {
+  expect parse("\u{feff}start tīmata\r\nevent Vavaʻu 00Z-obs a\u{304}\r\n").names
+    == ["tīmata", "Vavaʻu", "00Z-obs", "a\u{304}"]
+}
+
+fn mistake_in(source: [u8]) -> Text {
+  _ = parse(source) catch e { return e.text() }
+  "no mistake"
+}
+
+// The statements begin on line 3.
+fn mistake_after_events(statements: Str) -> Text {
+  mistake_in("start s\nevent a b c\n{statements}")
+}
+
+test "a procedure has one start, which comes first" {
+  expect mistake_in("# nothing\n") == "the procedure is empty: begin it with `start NAME`"
+  rule = "a procedure has one `start NAME`, before its other statements"
+  expect mistake_in("event a") == "line 1: {rule}"
+  expect mistake_in("start a\nstart b") == "line 2: {rule}"
+  expect mistake_in("start a b") == "line 1: expected `start NAME`"
+}
+
+test "text that can't be read is refused" {
+  expect mistake_in(concat(["start s", [0xff]])) == "line 1: this line isn't UTF-8"
+  expect mistake_in("start s # note\revent a\r") == "line 1: lines have to end with LF or CR LF"
+}
+
+test "a line with a mistake is refused" {
+  (statement, message) = each(
+    ("wait a", "expected event, observe, choose, gap or deadline"),
+    ("event", "expected `event NAME ...`"),
+    ("event a", "there's already an event named a"),
+    ("event d, e", "a name is made of letters, digits and _ - ' ."),
+    ("event d\u{202e}", "a name is made of letters, digits and _ - ' ."),
+    ("gap a b: 1 to 2", "expected `gap EVENT -> EVENT: RANGE`"),
+    ("gap a -> d: 1 to 2", "no event named d is declared above"),
+    ("gap a -> a: 1 to 2", "a is timed from itself"),
+    ("gap a -> b: 1 to 2 hours", "expected `N to N`, `exactly N`, `at least N` or `at most N`"),
+    ("gap a -> b: 2 to 1", "the range from 2 to 1 is empty"),
+    ("gap a -> b: at most -1", "the range from 0 to -1 is empty"),
+    ("gap a -> b: exactly 1.5", "expected whole minutes, up to 999,999,999, but found 1.5"),
+    ("deadline a: 1000000000", "expected whole minutes, up to 999,999,999, but found 1000000000"),
+    ("deadline a: 23:30", "expected `deadline EVENT: MINUTE`"),
+    ("choose a -> b: -1 to 2", "a duration can't be negative"),
+    ("observe a -> b: -1 to 2", "a duration can't be negative"),
+    ("observe a -> b: at least 2", "an observed task needs a longest time"),
+    ("observe a -> s: 1 to 2", "a task can't end at the start"),
+    ("observe a -> a: 0 to 2", "this task could only begin once it had ended"),
+  )
+  expect mistake_after_events(statement) == "line 3: {message}"
+}
+
+test "an observed event has one cause, which isn't staff or itself" {
+  expect mistake_after_events("observe a -> b: 1 to 2\nobserve c -> b: 1 to 2")
+    == "line 4: b already ends the task on line 3"
+  expect mistake_after_events("observe a -> b: 1 to 2\nchoose c -> b: 1 to 2")
+    == "line 4: staff can't choose when b happens: line 3 observes it"
+  expect mistake_after_events("choose c -> b: 1 to 2\nobserve a -> b: 1 to 2")
+    == "line 4: b can't be observed: line 3 has staff choose it"
+  expect mistake_after_events(
+    "observe a -> b: 0 to 1\nobserve b -> c: 0 to 1\nobserve c -> a: 0 to 1"
+  ) == "line 5: this task could only begin once it had ended"
+}

@@ -1,0 +1,30 @@
+// A procedure: its events, the gaps that have to hold between them, and the tasks that staff can
+// only observe.
+
+// An event's position in `Procedure.names`.
+pub type Event = Size
+
+// The event that begins the procedure. It happens at minute 0, and nothing happens before it.
+pub const start: Event = 0
+
+// This is some 1,900 years. It leaves room to add up long chains of gaps.
+pub const max_minutes = 999_999_999
+
+pub type Minutes = Int where 0 <= it <= max_minutes
+pub type SignedMinutes = Int where -max_minutes <= it <= max_minutes
+
+// Staff have to keep the time from `from` to `to` between `least` and `most`. Chosen durations and
+// deadlines are gaps too, since they ask the same of staff.
+pub data Gap { from: Event, to: Event, least: SignedMinutes, most: SignedMinutes?, line: Int }
+
+// A task begins at `from` and ends at `to`. Staff have no say in how long it takes, and only learn
+// that when it ends.
+pub data Task { from: Event, to: Event, shortest: Minutes, longest: Minutes, line: Int }
+  where shortest <= longest
+
+pub data Procedure { names: List<Text>, gaps: List<Gap>, tasks: List<Task> }
+
+// Returns none for an event that staff control.
+pub fn Procedure.task_ending_at(self, event: Event) -> Task? {
+  @tasks.first_where(task => task.to == event)
+}
