@@ -1,15 +1,13 @@
-import ./language
+import ./samples
 
 // The warning has to go out 1 or 2 minutes before a burst that can't be predicted so closely.
 fn warning_procedure() -> Procedure {
-  language.parse("""
+  samples.parsed("""
     start release
     event burst warning
     observe release -> burst: 5 to 9
     gap warning -> burst: 1 to 2
-    """) catch _ {
-    panic("the sample is valid")
-  }
+    """)
 }
 
 const release: Event = 0

@@ -1,8 +1,9 @@
-// Reads a procedure, and reports its first mistake.
+// Reads a procedure, and says whether its deadlines can always be met.
 import cli
 import io
 import system
 import ./language
+import ./tightening
 
 // Checks whether staff can meet a procedure's deadlines, however long its observed tasks take.
 data Options {
@@ -11,9 +12,10 @@ data Options {
 
 Options is cli.Cli { file as "FILE" }
 
-table Outcome | exit_code: u8 {
-  accepted    | 0
-  bad_input   | 2
+table Outcome  | exit_code: u8 {
+  controllable | 0
+  defeated     | 1
+  bad_input    | 2
 }
 
 fn report(outcome: Outcome, message: Str) -> u8 {
@@ -26,6 +28,12 @@ fn main() -> u8 {
     return report(:bad_input, "{e}")
   }
 
-  _ = language.parse(source) catch e { return report(:bad_input, "{e}") }
-  Outcome.accepted.exit_code
+  procedure = language.parse(source) catch e { return report(:bad_input, "{e}") }
+  _ = tightening.tighten(procedure) catch _ {
+    Console.print("Not controllable: no strategy can always succeed.")
+    return Outcome.defeated.exit_code
+  }
+
+  Console.print("Controllable: staff can always succeed.")
+  Outcome.controllable.exit_code
 }

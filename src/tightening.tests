@@ -1,0 +1,61 @@
+import ./samples { procedure_with }
+
+const s: Event = 0
+const a: Event = 1
+const b: Event = 2
+const c: Event = 3
+
+// A defeat has to come with a sound argument.
+fn is_controllable(statements: [Str]) -> Bool {
+  procedure = procedure_with(statements)
+  _ = tighten(procedure) catch e {
+    expect argument.refutes(procedure, e.steps)
+    return false
+  }
+
+  true
+}
+
+test "gaps add up" {
+  bounds = tighten(procedure_with(["gap s -> a: 2 to 5", "gap a -> b: 10 to 20", "deadline b: 14"]))
+  expect bounds.at_most(s, a) == 4 and bounds.at_most(b, s) == -12
+  expect bounds.at_most(s, c) is none and bounds.at_most(c, s) == 0
+}
+
+test "a deadline has to allow for a task's longest time" {
+  expect is_controllable(["observe a -> b: 5 to 9", "deadline b: 9"])
+  expect not is_controllable(["observe a -> b: 5 to 9", "deadline b: 8"])
+  expect is_controllable(["choose a -> b: 5 to 9", "deadline b: 8"])
+}
+
+test "a gap can't narrow an observed range" {
+  expect is_controllable(["observe a -> b: 5 to 9", "gap a -> b: 5 to 9"])
+  expect not is_controllable(["observe a -> b: 5 to 9", "gap a -> b: 6 to 9"])
+  expect not is_controllable(["observe a -> b: 5 to 9", "gap a -> b: 5 to 8"])
+}
+
+test "staff can react to a task's end, but can't foresee it" {
+  expect is_controllable(["observe a -> b: 5 to 9", "gap b -> c: exactly 1"])
+  expect is_controllable(["observe a -> b: 5 to 9", "gap b -> c: exactly 0"])
+  expect not is_controllable(["observe a -> b: 5 to 9", "gap c -> b: exactly 1"])
+  expect is_controllable(["observe a -> b: 5 to 9", "gap c -> b: 1 to 5"])
+}
+
+test "an event that mustn't be long before a task's end waits for it" {
+  bounds = tighten(procedure_with(["observe a -> b: 5 to 20", "gap c -> b: -3 to 4"]))
+  expect bounds.wait(c, 0) == 16 and bounds.at_most(c, a) == -5
+}
+
+test "two tasks can't each wait for the other, even if they may take no time" {
+  expect not is_controllable([
+    "observe a -> b: 0 to 5",
+    "observe c -> d: 0 to 5",
+    "gap b -> c: at least -2",
+    "gap d -> a: at least -2",
+  ])
+}
+
+test "a contradiction of one minute is found at once among huge ranges" {
+  expect not is_controllable(["observe a -> b: 1 to 999999999", "gap c -> b: 1 to 999999998"])
+  expect is_controllable(["observe a -> b: 1 to 999999999", "gap c -> b: 1 to 999999999"])
+}
