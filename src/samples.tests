@@ -1,4 +1,5 @@
 // Procedures for the tests.
+import random
 import ./language
 import ./procedure { Procedure }
 
@@ -10,3 +11,40 @@ pub fn parsed(source: Str) -> Procedure {
 }
 
 pub fn procedure_with(statements: [Str]) -> Procedure { parsed(source_with(statements)) }
+
+// Makes up a procedure that's small enough to play out in full, with 3 to 6 events. The ranges are
+// short, so that ties, zeros and near misses are common.
+pub fn small_source(seed: Int) -> Text {
+  var rng = random.new(seed)
+  size = rng.between(3, 6)
+  var source = declarations(size)
+
+  // The tasks aren't in the order of the declarations.
+  var order = List.filled_by(size, event => event)
+  rng.shuffle(edit order[1..])
+  for at in 1..size {
+    if rng.chance(0.45) {
+      shortest = rng.below(3)
+      longest = shortest + rng.below(4)
+      source.add("observe e{order[rng.below(at)]} -> e{order[at]}: {shortest} to {longest}\n")
+    } else {
+      source.add("deadline e{order[at]}: {rng.between(4, 7)}\n")
+    }
+  }
+
+  for _ in 0..rng.between(1, size) {
+    from = rng.below(size)
+    to = (from + rng.between(1, size - 1)) % size
+    least = rng.between(-3, 2)
+    range = if rng.chance(0.4) { "at least {least}" } else { "{least} to {least + rng.below(6)}" }
+    source.add("gap e{from} -> e{to}: {range}\n")
+  }
+
+  source
+}
+
+fn declarations(size: Int) -> Text {
+  var source = "start e0\n"
+  for event in 1..size { source.add("event e{event}\n") }
+  source
+}

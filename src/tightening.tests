@@ -1,3 +1,4 @@
+import ./game
 import ./samples { procedure_with }
 
 const s: Event = 0
@@ -6,8 +7,7 @@ const b: Event = 2
 const c: Event = 3
 
 // A defeat has to come with a sound argument.
-fn is_controllable(statements: [Str]) -> Bool {
-  procedure = procedure_with(statements)
+fn passes(procedure: Procedure) -> Bool {
   _ = tighten(procedure) catch e {
     expect argument.refutes(procedure, e.steps)
     return false
@@ -15,6 +15,8 @@ fn is_controllable(statements: [Str]) -> Bool {
 
   true
 }
+
+fn is_controllable(statements: [Str]) -> Bool { passes(procedure_with(statements)) }
 
 test "gaps add up" {
   bounds = tighten(procedure_with(["gap s -> a: 2 to 5", "gap a -> b: 10 to 20", "deadline b: 14"]))
@@ -58,4 +60,19 @@ test "two tasks can't each wait for the other, even if they may take no time" {
 test "a contradiction of one minute is found at once among huge ranges" {
   expect not is_controllable(["observe a -> b: 1 to 999999999", "gap c -> b: 1 to 999999998"])
   expect is_controllable(["observe a -> b: 1 to 999999999", "gap c -> b: 1 to 999999999"])
+}
+
+test "the verdict is that of playing out every strategy" {
+  set_time_limit(120s)
+  var winnable = 0
+  for seed in 0..5_000 {
+    source = samples.small_source(seed)
+    procedure = samples.parsed(source)
+    expected = game.is_winnable(procedure)
+    expect (source, passes(procedure)) == (source, expected)
+    if expected { winnable += 1 }
+  }
+
+  // The samples are only a test if both verdicts are common.
+  expect 1_500 < winnable < 3_500
 }

@@ -1,0 +1,93 @@
+// A procedure as a game between staff and nature, played a minute at a time. It's written from the
+// spec's words and knows nothing of the tightening rules, so it says what the right answers are.
+import ./procedure { Event, Procedure, start }
+
+// The minute at which each event happened, or none if it hasn't yet.
+pub type Times = List<Int?>
+
+// All that staff can know. `still_running` has the ends of the tasks that are seen to outlast this
+// minute.
+pub data Position { now: Int, times: Times, still_running: List<Event> }
+
+pub type Move = act(Event) | let_a_minute_pass
+
+pub fn opening(procedure: Procedure) -> Position {
+  var times = Times.filled(procedure.names.size, none)
+  times[start] = 0
+  Position { now: 0, times, still_running: [] }
+}
+
+pub fn Position.is_over(self) -> Bool { @times.all(time => time is not none) }
+
+pub fn Position.after(self, move: Move) -> Position {
+  :act(event) = move else return Position { now: @now + 1, times: @times, still_running: [] }
+  var next = self
+  next.times[event] = @now
+  next
+}
+
+// Nature moves first, for each task that could end in this minute. It's the staff's turn when this
+// returns nothing.
+pub fn natures_choices(procedure: Procedure, position: Position) -> List<Position> {
+  for task in procedure.tasks {
+    elapsed = position.now - (position.times[task.from] else continue)
+    if position.times[task.to] is not none or position.still_running.has(task.to) { continue }
+    if elapsed < task.shortest { continue }
+    ended = position.after(:act(task.to))
+    if elapsed == task.longest { return [ended] }
+    return [ended, Position { ..position, still_running: position.still_running + [task.to] }]
+  }
+
+  []
+}
+
+pub fn is_observed(procedure: Procedure, event: Event) -> Bool {
+  procedure.tasks.any(task => task.to == event)
+}
+
+pub fn staff_moves(procedure: Procedure, position: Position) -> List<Move> {
+  var moves: List<Move> = [:let_a_minute_pass]
+  for event, time in position.times {
+    if time is none and not is_observed(procedure, event) { moves.push(:act(event)) }
+  }
+
+  moves
+}
+
+// Returns whether a gap is broken, or is bound to be since one of its events is overdue.
+pub fn is_lost(procedure: Procedure, position: Position) -> Bool {
+  procedure.gaps.any(gap => {
+    from = position.times[gap.from]
+    to = position.times[gap.to]
+    if from is none and to is none { return false }
+    length = (to else position.now) - (from else position.now)
+    is_short = to is not none and length < gap.least
+    is_long = from is not none and gap.most is some(most) and length > most
+    is_short or is_long
+  })
+}
+
+// Tries every line of play. Each of the staff's events needs a deadline, or this wouldn't end.
+pub type Solver { verdicts: Map<Position, Bool> = Map() }
+
+pub fn Solver.new() -> Solver { Solver {} }
+
+pub fn Solver.staff_can_win(edit self, procedure: Procedure, position: Position) -> Bool {
+  if is_lost(procedure, position) { return false }
+  if position.is_over() { return true }
+  if @verdicts.get(position) is some(known) { return known }
+  choices = natures_choices(procedure, position)
+  verdict = if choices.is_empty() {
+    staff_moves(procedure, position).any(move => @staff_can_win(procedure, position.after(move)))
+  } else {
+    choices.all(next => @staff_can_win(procedure, next))
+  }
+
+  @verdicts[position] = verdict
+  verdict
+}
+
+pub fn is_winnable(procedure: Procedure) -> Bool {
+  var solver = Solver.new()
+  solver.staff_can_win(procedure, opening(procedure))
+}
