@@ -1,0 +1,60 @@
+import ./samples { procedure_with }
+
+const a: Event = 1
+const b: Event = 2
+const c: Event = 3
+const d: Event = 4
+
+fn entries_for(statements: [Str]) -> List<Entry> {
+  procedure = procedure_with(statements)
+  make(procedure, tightening.tighten(procedure) catch _ { panic("the sample is controllable") })
+}
+
+fn entry_for(event: Event, statements: [Str]) -> Entry {
+  entries_for(statements).first_where(entry => entry.event == event) else panic("it has no entry")
+}
+
+fn instructions_for(event: Event, statements: [Str]) -> List<Instruction> {
+  :chosen(instructions) = entry_for(event, statements).timing else panic("it's observed")
+  instructions
+}
+
+test "a window leaves room for a task's longest time" {
+  statements = ["observe a -> b: 5 to 9", "deadline b: 20"]
+  expect entry_for(a, statements)
+    == Entry { event: a, earliest: 0, latest: 11, timing: :chosen([]) }
+  expect entry_for(b, statements) == Entry {
+    event: b,
+    earliest: 5,
+    latest: 20,
+    timing: :observed(Task { from: a, to: b, shortest: 5, longest: 9, line: 3 }),
+  }
+}
+
+test "entries are in the order in which they can happen" {
+  entries =
+    entries_for(["gap d -> c: at least 0", "gap c -> a: at least 1", "gap a -> b: at most 3"])
+  expect entries.map(entry => entry.event) == [d, c, a, b]
+}
+
+test "a limit that follows from a nearer one is left out" {
+  expect instructions_for(c, ["gap a -> b: 1 to 2", "gap b -> c: 3 to 4"]) == [:after(b, 3, 4)]
+  expect instructions_for(c, ["gap a -> b: exactly 2", "gap a -> c: 5 to 6"]) == [:after(b, 3, 4)]
+  expect instructions_for(b, ["gap s -> a: exactly 2", "gap a -> b: 3 to 4"]).is_empty()
+}
+
+test "a wait ends when its task does, and isn't repeated for what follows" {
+  statements = ["observe a -> b: 5 to 20", "gap c -> b: -3 to 4", "gap c -> d: at least 1"]
+  task = Task { from: a, to: b, shortest: 5, longest: 20, line: 3 }
+  expect instructions_for(c, statements) == [:within(b, 3), :wait(task, 16)]
+  expect instructions_for(d, statements) == [:after(c, 1, none)]
+}
+
+test "of events that share a minute, the observed one leads" {
+  statements = ["observe a -> d: 1 to 5", "gap b -> d: exactly 0", "gap b -> c: exactly 0"]
+  expect instructions_for(each(b, c), statements) == [:after(d, 0, 0)]
+}
+
+test "an event doesn't wait for a task of its own that takes no time" {
+  expect instructions_for(b, ["observe b -> a: exactly 0"]).is_empty()
+}
