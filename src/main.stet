@@ -1,8 +1,11 @@
-// Reads a procedure, and says whether its deadlines can always be met.
+// Reads a procedure, and prints a plan for it, or says that there can't be one.
 import cli
 import io
 import system
 import ./language
+import ./plan
+import ./plan_text
+import ./procedure { Procedure }
 import ./tightening
 
 // Checks whether staff can meet a procedure's deadlines, however long its observed tasks take.
@@ -16,6 +19,15 @@ table Outcome  | exit_code: u8 {
   controllable | 0
   defeated     | 1
   bad_input    | 2
+  lost_output  | 3
+}
+
+fn check(procedure: Procedure) -> (Outcome, Text) {
+  bounds = tightening.tighten(procedure) catch _ {
+    return (:defeated, "Not controllable: no strategy can always succeed.\n")
+  }
+
+  (:controllable, plan_text.render(procedure, plan.make(procedure, bounds)))
 }
 
 fn report(outcome: Outcome, message: Str) -> u8 {
@@ -29,11 +41,7 @@ fn main() -> u8 {
   }
 
   procedure = language.parse(source) catch e { return report(:bad_input, "{e}") }
-  _ = tightening.tighten(procedure) catch _ {
-    Console.print("Not controllable: no strategy can always succeed.")
-    return Outcome.defeated.exit_code
-  }
-
-  Console.print("Controllable: staff can always succeed.")
-  Outcome.controllable.exit_code
+  (outcome, text) = check(procedure)
+  io.write_stdout(text) catch e { return report(:lost_output, "the output is incomplete: {e}") }
+  outcome.exit_code
 }

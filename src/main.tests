@@ -1,0 +1,64 @@
+// These tests run the real main on a simulated machine.
+import server/scenarios { CommandResult, run_command, start_command }
+import ./samples { source_with }
+
+const sounding: [u8] = embed "../examples/sounding.txt"
+
+fn with_tool(scene: fn()) {
+  scenarios.run(main, autostart: false, files: [("sounding.txt", sounding)], scene)
+}
+
+test "the balloon flight has a plan" with scenarios {
+  plan_lines = """
+    Controllable: keep to every line below, and every gap and deadline will be met.
+
+    shift: minute 0
+    fill: do from minute 0 to 21
+    filled: expect from minute 10 to 46
+      observed, 10 to 25 minutes after fill
+    release: do from minute 30 to 46
+      0 to 20 minutes after filled
+    burst: expect from minute 100 to 156
+      observed, 70 to 110 minutes after release
+    surface_obs: do from minute 100 to 161
+      if burst happens first, at most 10 minutes after it
+      wait for burst or until 95 minutes after release, whichever is first
+    bulletin: do from minute 110 to 166
+      at least 10 minutes after burst
+      5 to 30 minutes after surface_obs
+    bulletin_ends: do from minute 114 to 170
+      4 to 8 minutes after bulletin
+    """
+  with_tool(() => {
+    expect run_command("sounding.txt") == CommandResult { stdout: "{plan_lines}\n" }
+    expect run_command("-", input: sounding) == CommandResult { stdout: "{plan_lines}\n" }
+  })
+}
+
+test "a procedure with no plan exits with 1" with scenarios {
+  with_tool(() => {
+    source = source_with(["observe a -> b: 5 to 9", "deadline b: 8"])
+    expect run_command("-", input: source).exit_code == 1
+  })
+}
+
+test "input that can't be used exits with 2" with scenarios {
+  with_tool(() => {
+    expect run_command("-", input: source_with(["deadline e: 8"])) == CommandResult {
+      exit_code: 2,
+      stderr: "deadlines: line 3: no event named e is declared above\n",
+    }
+
+    expect run_command("x")
+      == CommandResult { exit_code: 2, stderr: "deadlines: \"x\": no such file or folder\n" }
+    expect run_command("").exit_code == 2
+  })
+}
+
+test "a plan that can't be delivered exits with 3" with scenarios {
+  with_tool(() => {
+    process = start_command("sounding.txt")
+    process.close_output()
+    expect process.wait_for_exit(1m) == 3
+  })
+}
