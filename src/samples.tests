@@ -43,6 +43,28 @@ pub fn small_source(seed: Int) -> Text {
   source
 }
 
+// Makes up a procedure with 16 events, several tasks and more gaps than are likely to fit.
+pub fn overcrowded_source(seed: Int) -> Text {
+  var rng = random.new(seed)
+  size = 16
+  var source = declarations(size)
+  for event in 1..size {
+    if rng.chance(0.4) {
+      shortest = rng.below(5)
+      longest = shortest + rng.below(12)
+      source.add("observe e{rng.below(event)} -> e{event}: {shortest} to {longest}\n")
+    }
+  }
+
+  for _ in 0..60 {
+    from = rng.below(size)
+    to = (from + rng.between(1, size - 1)) % size
+    source.add("gap e{from} -> e{to}: at least {rng.between(-15, 5)}\n")
+  }
+
+  source
+}
+
 fn declarations(size: Int) -> Text {
   var source = "start e0\n"
   for event in 1..size { source.add("event e{event}\n") }

@@ -1,0 +1,204 @@
+// Plays the game as staff would who had nothing but the printed plan. They only see the position,
+// so they can't act on the length of a task that hasn't finished.
+import random
+import ./game { Move, Position, Solver, Times }
+import ./procedure { Event }
+import ./samples
+import ./tightening
+
+type Line =
+  | not_before(anchor: Event, minutes: Int)
+  | not_after(anchor: Event, minutes: Int)
+  | either(end: Event, beginning: Event, minutes: Int)
+
+// Each event's window and instructions, as read from the text.
+type Sheet { windows: List<(Int, Int?)>, lines: List<List<Line>> }
+
+fn printed_sheet(procedure: Procedure) -> Sheet? {
+  bounds = tightening.tighten(procedure) catch _ { return none }
+  text = render(procedure, plan.make(procedure, bounds))
+  size = procedure.names.size
+  var sheet = Sheet { windows: List.filled(size, (-1, none)), lines: List.filled(size, []) }
+  var event = start
+  for line in text.lines()[2..] {
+    words = line.words().list()
+    if line.starts_with(" ") {
+      sheet.lines[event].append(read_instruction(procedure, words))
+    } else {
+      event = named(procedure, words[0].trim_suffix(":"))
+      (earliest, latest) = read_window(words[1..])
+      sheet.windows[event] = (earliest, latest)
+      sheet.lines[event].push(:not_before(start, earliest))
+      if latest is some(minute) { sheet.lines[event].push(:not_after(start, minute)) }
+    }
+  }
+
+  sheet
+}
+
+fn named(procedure: Procedure, name: Str) -> Event {
+  procedure.names.find_where(other => other == name) else panic("no event is named {name}")
+}
+
+fn whole(word: Str) -> Int {
+  Int(word.parse_digits(10) else panic("{word} isn't whole minutes"))
+}
+
+fn read_window(words: [Str]) -> (Int, Int?) {
+  match words {
+    ["minute", only] | [_, "at", "minute", only] => (whole(only), whole(only))
+    [_, "at", "minute", earliest, "or", "later"] => (whole(earliest), none)
+    [_, "from", "minute", earliest, "to", latest] => (whole(earliest), whole(latest))
+    else => panic("{words} isn't a window")
+  }
+}
+
+fn read_instruction(procedure: Procedure, words: [Str]) -> List<Line> {
+  match words {
+    ["observed,", ..] => []
+    ["not", "before", name] => [:not_before(named(procedure, name), 0)]
+    ["as", "soon", "as", name, "happens"] => between(named(procedure, name), 0, 0)
+    ["at", "least", n, _, "after", name] => [:not_before(named(procedure, name), whole(n))]
+    ["exactly", n, _, "after", name] => between(named(procedure, name), whole(n), whole(n))
+    [n, "to", m, _, "after", name] => between(named(procedure, name), whole(n), whole(m))
+    ["if", name, "happens", "first,", "at", "once"] => [:not_after(named(procedure, name), 0)]
+    ["if", name, "happens", "first,", "at", "most", n, ..] => [
+      :not_after(named(procedure, name), whole(n)),
+    ]
+    ["wait", "for", end, "or", "until", n, _, "after", name, ..] => [
+      :either(named(procedure, end), named(procedure, name.trim_suffix(",")), whole(n)),
+    ]
+    else => panic("{words} isn't an instruction")
+  }
+}
+
+fn between(anchor: Event, least: Int, most: Int) -> List<Line> {
+  [:not_before(anchor, least), :not_after(anchor, most)]
+}
+
+fn has_passed(position: Position, anchor: Event, minutes: Int) -> Bool {
+  position.times[anchor] is some(time) and position.now >= time + minutes
+}
+
+fn Line.holds_back(self, position: Position) -> Bool {
+  match self {
+    :not_before(anchor, minutes) => not has_passed(position, anchor, minutes)
+    :not_after(_, _) => false
+    :either(end, beginning, minutes) =>
+      not has_passed(position, end, 0) and not has_passed(position, beginning, minutes)
+  }
+}
+
+fn Line.is_due(self, position: Position) -> Bool {
+  self is :not_after(anchor, minutes) and has_passed(position, anchor, minutes)
+}
+
+fn Sheet.allowed_moves(self, procedure: Procedure, position: Position) -> List<Move> {
+  moves = game.staff_moves(procedure, position)
+  moves.filter(move => match move {
+    :act(event) => not @lines[event].any(line => line.holds_back(position))
+    :let_a_minute_pass => not moves.any(
+      other => other is :act(event) and @lines[event].any(line => line.is_due(position))
+    )
+  })
+}
+
+// Returns every way that the game can end if staff only make these moves. They must always have
+// one, and never lose.
+fn endings(procedure: Procedure, moves: fn(Position) -> List<Move>) -> Set<Times> {
+  var found = Set<Times>(), seen = Set<Position>()
+  var pending: List<Position> = [game.opening(procedure)]
+  while pending.pop() is some(position) {
+    if seen.has(position) { continue }
+    seen.add(position)
+    if game.is_lost(procedure, position) { panic("lost at {position} in {procedure}") }
+    if position.is_over() {
+      found.add(position.times)
+      continue
+    }
+
+    var next = game.natures_choices(procedure, position)
+    if next.is_empty() { next = moves(position).map(move => position.after(move)) }
+    if next.is_empty() { panic("stuck at {position} in {procedure}") }
+    pending.append(next)
+  }
+
+  found
+}
+
+test "a plan allows just the schedules of winning strategies, and its windows are exact" {
+  set_time_limit(120s)
+  for seed in 0..5_000 {
+    source = samples.small_source(seed)
+    procedure = samples.parsed(source)
+    sheet = printed_sheet(procedure) else continue
+    var solver = Solver.new()
+    winning = endings(
+      procedure,
+      position => game.staff_moves(procedure, position)
+        .filter(move => solver.staff_can_win(procedure, position.after(move))),
+    )
+    allowed = endings(procedure, position => sheet.allowed_moves(procedure, position))
+    expect (source, allowed) == (source, winning)
+    for event, (earliest, latest) in sheet.windows {
+      times = winning.filter_map(ending => ending[event])
+      expect times.min() == earliest and times.max() == latest
+    }
+  }
+}
+
+// Staff and nature each lean one way for a whole run, since the extremes are where plans break.
+fn play_at_random(procedure: Procedure, sheet: Sheet, edit rng: random.Rng) {
+  patience = rng.choice([0.0, 0.5, 0.95]) else panic("there are choices")
+  lengths = procedure.tasks.map(task => match rng.below(3) {
+    0 => task.shortest
+    1 => task.longest
+    else => rng.between(task.shortest, task.longest)
+  })
+
+  var position = game.opening(procedure)
+  while not position.is_over() {
+    position = position.after(next_move(procedure, sheet, position, lengths, patience, edit rng))
+    expect not game.is_lost(procedure, position)
+  }
+}
+
+fn next_move(
+  procedure: Procedure,
+  sheet: Sheet,
+  position: Position,
+  lengths: [Int],
+  patience: F64,
+  edit rng: random.Rng,
+) -> Move {
+  for id, task in procedure.tasks {
+    is_running = position.times[task.to] is none
+    if is_running and has_passed(position, task.from, lengths[id]) { return :act(task.to) }
+  }
+
+  moves = sheet.allowed_moves(procedure, position)
+  if moves.has(:let_a_minute_pass) and rng.chance(patience) { return :let_a_minute_pass }
+  rng.choice(moves) else panic("stuck at {position} in {procedure}")
+}
+
+test "a plan for a longer procedure succeeds in random runs" {
+  set_time_limit(120s)
+  var rng = random.new(1)
+  for seed in 0..100 {
+    procedure = crowded_procedure(seed)
+    sheet = printed_sheet(procedure) else panic("only gaps that leave a plan were kept")
+    for _ in 0..20 { play_at_random(procedure, sheet, edit rng) }
+  }
+}
+
+// Keeps each gap that leaves the procedure controllable, so that it ends up only just so.
+fn crowded_procedure(seed: Int) -> Procedure {
+  all = samples.parsed(samples.overcrowded_source(seed))
+  var procedure = Procedure { ..all, gaps: [] }
+  for gap in all.gaps {
+    procedure.gaps.push(gap)
+    _ = tightening.tighten(procedure) catch _ { procedure.gaps.truncate(procedure.gaps.size - 1) }
+  }
+
+  procedure
+}
