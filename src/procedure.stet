@@ -28,3 +28,17 @@ pub data Procedure { names: List<Text>, gaps: List<Gap>, tasks: List<Task> }
 pub fn Procedure.task_ending_at(self, event: Event) -> Task? {
   @tasks.first_where(task => task.to == event)
 }
+
+// Returns the lines that have a gap or a task, in order.
+pub fn Procedure.lines(self) -> List<Int> {
+  (@gaps.map(gap => gap.line) + @tasks.map(task => task.line)).sorted()
+}
+
+// Leaves out the other lines' gaps and tasks. Staff control the end of a task that's left out.
+pub fn Procedure.only_lines(self, lines: Set<Int>) -> Procedure {
+  Procedure {
+    ..self,
+    gaps: @gaps.filter(gap => lines.has(gap.line)),
+    tasks: @tasks.filter(task => lines.has(task.line)),
+  }
+}
