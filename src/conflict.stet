@@ -36,7 +36,7 @@ fn lines_behind(procedure: Procedure, steps: [Step]) -> List<Int> {
 }
 
 // Returns the line of the procedure that a reason takes a number from.
-pub fn line_cited(procedure: Procedure, reason: Reason) -> Int? {
+fn line_cited(procedure: Procedure, reason: Reason) -> Int? {
   match reason {
     :gap_least(id) | :gap_most(id) => procedure.gaps[id].line
     :task_shortest(id) | :task_longest(id) | :task_is_slow(id) | :may_end_early(id, _) =>

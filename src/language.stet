@@ -15,7 +15,7 @@ type BadLine { message: Text }
 type Range { least: SignedMinutes, most: SignedMinutes? }
 
 type Parser {
-  procedure: Procedure = Procedure { names: [], gaps: [], tasks: [] },
+  procedure: Procedure = Procedure {},
   events: Map<Text, Event> = Map(),
   chosen_at: Map<Event, Int> = Map(),  // the line of a `choose` that ends at the event
 }
@@ -51,13 +51,15 @@ fn statement_in(line: [u8]) -> Str {
 }
 
 fn Parser.add_line(edit self, bytes: [u8], line: Int) {
-  spaced = statement_in(bytes).replace("->", " -> ").replace(":", " : ")
+  statement = statement_in(bytes)
+  spaced = statement.replace("->", " -> ").replace(":", " : ")
   words = spaced.words().list()
   keyword = words.first() else return
   if @events.is_empty() != (keyword == "start") {
     fail BadLine { message: "a procedure has one `start NAME`, before its other statements" }
   }
 
+  @procedure.statements[line] = statement.words().list().join(" ")
   match words {
     ["start", name] => @add_event(name)
     ["event", _, ..] => for name in words[1..] { @add_event(name) }

@@ -9,7 +9,9 @@ test "each statement is read" {
     gap burst -> bulletin: at least -5
     deadline bulletin: 150
     """)
+  expect procedure.statements[5] == "choose shift -> release: 10 to 20"
   expect procedure == Procedure {
+    statements: procedure.statements,
     names: ["shift", "release", "burst", "bulletin"],
     gaps: [
       Gap { from: 0, to: 1, least: 10, most: 20, line: 5 },

@@ -1,7 +1,9 @@
-// Reads a procedure, and prints a plan for it, or says that there can't be one.
+// Reads a procedure, and prints a plan for it, or the lines that defeat every strategy.
 import cli
 import io
 import system
+import ./conflict
+import ./conflict_text
 import ./language
 import ./plan
 import ./plan_text
@@ -23,8 +25,8 @@ table Outcome  | exit_code: u8 {
 }
 
 fn check(procedure: Procedure) -> (Outcome, Text) {
-  bounds = tightening.tighten(procedure) catch _ {
-    return (:defeated, "Not controllable: no strategy can always succeed.\n")
+  bounds = tightening.tighten(procedure) catch e {
+    return (:defeated, conflict_text.render(conflict.isolate(procedure, e.steps)))
   }
 
   (:controllable, plan_text.render(procedure, plan.make(procedure, bounds)))

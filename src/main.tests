@@ -3,6 +3,7 @@ import server/scenarios { CommandResult, run_command, start_command }
 import ./samples { source_with }
 
 const sounding: [u8] = embed "../examples/sounding.txt"
+const foresight: [u8] = embed "../examples/foresight.txt"
 
 fn with_tool(scene: fn()) {
   scenarios.run(main, autostart: false, files: [("sounding.txt", sounding)], scene)
@@ -35,10 +36,45 @@ test "the balloon flight has a plan" with scenarios {
   })
 }
 
-test "a procedure with no plan exits with 1" with scenarios {
+test "a procedure that needs foresight exits with 1, and is told why" with scenarios {
+  conflict_lines = """
+    Not controllable: these lines defeat every strategy.
+
+      line 6: observe release -> burst: 70 to 110
+      line 7: gap warm_up -> burst: 5 to 15
+
+    Why:
+      1. burst is at least 5 minutes after warm_up (line 7)
+      2. burst is at most 15 minutes after warm_up (line 7)
+      3. if release -> burst takes its longest, burst is at least 110 minutes after release (line 6)
+      4. if release -> burst takes its longest, warm_up is at least 95 minutes after release (from 2, 3)
+      5. warm_up is at least 70 minutes after release (from 4: staff can't know that soon how long it will take)
+      6. burst is at least 75 minutes after release (from 1, 5)
+      7. release is at least 5 minutes after itself, which is impossible (from 6: burst can't be foreseen, and may take only 70 minutes)
+    """
   with_tool(() => {
-    source = source_with(["observe a -> b: 5 to 9", "deadline b: 8"])
-    expect run_command("-", input: source).exit_code == 1
+    expect run_command("-", input: foresight)
+      == CommandResult { exit_code: 1, stdout: "{conflict_lines}\n" }
+  })
+}
+
+test "a conflict may rest on the rule that nothing comes before the start" with scenarios {
+  conflict_lines = """
+    Not controllable: these lines defeat every strategy.
+
+      line 3: observe a -> b: 5 to 9
+      line 4: deadline b: 8
+
+    Why:
+      1. a isn't before s (nothing comes before the start)
+      2. b is at most 8 minutes after s (line 4)
+      3. if a -> b takes its longest, b is at least 9 minutes after a (line 3)
+      4. if a -> b takes its longest, a is at least 1 minute after itself, which is impossible (from 1, 2, 3)
+    """
+  with_tool(() => {
+    source = source_with(["observe a -> b: 5 to 9", "deadline   b: 8  # too soon"])
+    expect run_command("-", input: source)
+      == CommandResult { exit_code: 1, stdout: "{conflict_lines}\n" }
   })
 }
 

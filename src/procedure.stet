@@ -22,7 +22,12 @@ pub data Gap { from: Event, to: Event, least: SignedMinutes, most: SignedMinutes
 pub data Task { from: Event, to: Event, shortest: Minutes, longest: Minutes, line: Int }
   where shortest <= longest
 
-pub data Procedure { names: List<Text>, gaps: List<Gap>, tasks: List<Task> }
+pub data Procedure {
+  names: List<Text> = [],
+  gaps: List<Gap> = [],
+  tasks: List<Task> = [],
+  statements: Map<Int, Text> = Map(),  // what's written on each line, for quoting it
+}
 
 // Returns none for an event that staff control.
 pub fn Procedure.task_ending_at(self, event: Event) -> Task? {

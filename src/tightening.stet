@@ -157,6 +157,7 @@ fn Bounds.add(edit self, take reason: Reason) {
   if not @is_tighter(fact) { return }
   link = @steps.size
   @steps.push(step)
+  if fact.is_impossible() { fail Defeated { steps: @steps } }
   if fact.slow_task is none and @at_most(fact.to, fact.from) is some(back) {
     if fact.at_most + back < 0 { @give_up([link] + @links(fact.to, fact.from)) }
   }

@@ -1,0 +1,51 @@
+// Words a conflict for the person who has to mend the procedure.
+import ./argument { Fact, Step }
+import ./conflict { Conflict }
+import ./procedure { Procedure }
+import ./wording { minutes }
+
+pub fn render(found: Conflict) -> Text {
+  culprits = found.culprits
+  var text = "Not controllable: these lines defeat every strategy.\n\n"
+  for line in culprits.lines() { text.add("  line {line}: {culprits.statements[line]}\n") }
+  text.add("\nWhy:\n")
+  for id, step in found.steps { text.add("  {id + 1}. {describe(culprits, step)}\n") }
+  text
+}
+
+fn describe(procedure: Procedure, step: Step) -> Text {
+  fact = "{supposition(procedure, step.fact)}{relation(procedure.names, step.fact)}"
+  verdict = if step.fact.is_impossible() { ", which is impossible" } else { "" }
+  "{fact}{verdict} ({grounds(procedure, step)})"
+}
+
+fn supposition(procedure: Procedure, fact: Fact) -> Text {
+  task = procedure.tasks[fact.slow_task else return ""]
+  "if {procedure.names[task.from]} -> {procedure.names[task.to]} takes its longest, "
+}
+
+fn relation(names: [Text], fact: Fact) -> Text {
+  from = names[fact.from]
+  to = if fact.to == fact.from { "itself" } else { names[fact.to] }
+  if fact.at_most < 0 {
+    return "{from} is at least {minutes(-fact.at_most)} after {to}"
+  }
+
+  if fact.at_most == 0 { return "{from} isn't before {to}" }
+  "{names[fact.to]} is at most {minutes(fact.at_most)} after {from}"
+}
+
+fn grounds(procedure: Procedure, step: Step) -> Text {
+  match step.reason {
+    :after_start(_) => "nothing comes before the start"
+    :gap_least(id) | :gap_most(id) => "line {procedure.gaps[id].line}"
+    :task_shortest(id) | :task_longest(id) | :task_is_slow(id) => "line {procedure.tasks[id].line}"
+    :chain(links) => "from {links.map(link => "{link + 1}").join(", ")}"
+    :may_end_early(id, premise) => {
+      task = procedure.tasks[id]
+      end = procedure.names[task.to]
+      "from {premise + 1}: {end} can't be foreseen, and may take only {minutes(task.shortest)}"
+    }
+    :may_be_slow(premise) => "from {premise + 1}: staff can't know that soon how long it will take"
+  }
+}
