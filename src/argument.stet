@@ -1,6 +1,7 @@
 // The rules for tightening a procedure's constraints. They are Morris and Muscettola's, from
 // "Temporal Dynamic Controllability Revisited" (2005), whose names for them are in parentheses.
 import ./procedure { Event, Procedure, start }
+import ./strategy { Run, Strategy, is_hopeless }
 
 // A position in `Procedure.tasks`.
 pub type TaskId = Size
@@ -30,8 +31,30 @@ pub type Reason =
 
 pub data Step { fact: Fact, reason: Reason }
 
+spec fn Fact.holds_in(self, procedure: Procedure, run: Run) -> Bool {
+  is_kept = run.time(@to) - run.time(@from) <= @at_most
+  id = @slow_task else return is_kept
+  procedure.tasks.get(id) is some(task) and (is_kept or run.length(task) != task.longest)
+}
+
+spec fn Fact.holds(self, procedure: Procedure, strategy: Strategy) -> Bool {
+  every run in strategy.runs { @holds_in(procedure, run) }
+}
+
+spec fn all_hold(steps: [Step], procedure: Procedure, strategy: Strategy) -> Bool {
+  every step in steps { step.fact.holds(procedure, strategy) }
+}
+
 // Returns what follows by this reason, or none if it doesn't apply.
 pub fn conclusion(procedure: Procedure, earlier: [Step], reason: Reason) -> Fact? {
+  claim every strategy: Strategy {
+    if result is some(fact)
+        and strategy.always_succeeds(procedure)
+        and all_hold(earlier, procedure, strategy) {
+      fact.holds(procedure, strategy)
+    }
+  }
+
   match reason {
     :after_start(event) => if event < procedure.names.size {
       Fact { from: event, to: start, at_most: 0 }
@@ -66,8 +89,18 @@ pub fn conclusion(procedure: Procedure, earlier: [Step], reason: Reason) -> Fact
 }
 
 fn joined(earlier: [Step], links: [StepId]) -> Fact? {
+  claim every procedure: Procedure, strategy: Strategy {
+    if result is some(fact) and all_hold(earlier, procedure, strategy) {
+      fact.holds(procedure, strategy)
+    }
+  }
+
   var sum = (try earlier.get(try links.first())).fact
   for link in links[1..] {
+    invariant every procedure: Procedure, strategy: Strategy {
+      if all_hold(earlier, procedure, strategy) { sum.holds(procedure, strategy) }
+    }
+
     next = (try earlier.get(link)).fact
     if next.from != sum.to or sum.slow_task is not none { return none }
     sum = Fact { ..next, from: sum.from, at_most: sum.at_most + next.at_most }
@@ -77,14 +110,36 @@ fn joined(earlier: [Step], links: [StepId]) -> Fact? {
 }
 
 pub fn allowing_early_end(procedure: Procedure, id: TaskId, premise: Fact) -> Fact? {
+  claim every strategy: Strategy {
+    if result is some(fact)
+        and strategy.always_succeeds(procedure)
+        and premise.holds(procedure, strategy) {
+      fact.holds(procedure, strategy)
+    }
+  }
+
   task = try procedure.tasks.get(id)
 
   // At 0 there's no need for foresight, since staff can react within the minute.
-  if premise.from != task.to or premise.at_most >= 0 or premise.slow_task == id { return none }
+  if premise.from != task.to or premise.at_most >= 0 { return none }
+
+  // A task can't be supposed to be slow and to end early.
+  if premise.slow_task is some(slow) and (try procedure.tasks.get(slow)).to == task.to {
+    return none
+  }
+
   Fact { ..premise, from: task.from, at_most: task.shortest + premise.at_most }
 }
 
 pub fn allowing_slow_end(procedure: Procedure, premise: Fact) -> Fact? {
+  claim every strategy: Strategy {
+    if result is some(fact)
+        and strategy.always_succeeds(procedure)
+        and premise.holds(procedure, strategy) {
+      fact.holds(procedure, strategy)
+    }
+  }
+
   task = try procedure.tasks.get(try premise.slow_task)
   if premise.to != task.from { return none }
   Fact { from: premise.from, to: premise.to, at_most: max(premise.at_most, -task.shortest) }
@@ -95,7 +150,13 @@ pub fn Fact.is_impossible(self) -> Bool { @from == @to and @at_most < 0 }
 
 // Returns whether each step follows from those before it, and the last is impossible.
 pub fn refutes(procedure: Procedure, steps: [Step]) -> Bool {
+  claim if result { is_hopeless(procedure) }
+
   for at, step in steps {
+    invariant every strategy: Strategy {
+      if strategy.always_succeeds(procedure) { all_hold(steps[..at], procedure, strategy) }
+    }
+
     if conclusion(procedure, steps[..at], step.reason) != step.fact { return false }
   }
 

@@ -1,13 +1,20 @@
 // Narrows a defeat down to the lines that cause it.
 import ./argument { Reason, Step, StepId }
 import ./procedure { Procedure }
+import ./strategy { is_hopeless }
 import ./tightening
 
 // Some of a procedure's gaps and tasks, and the argument that they defeat every strategy.
 pub type Conflict { pub readonly culprits: Procedure, pub readonly steps: List<Step> }
+  claim is_hopeless(@culprits)
 
 // Returns a conflict that has no line to spare. `steps` are those that defeated the procedure.
 pub fn isolate(procedure: Procedure, steps: [Step]) -> Conflict {
+  // The culprits are the procedure's own, with no range changed.
+  claim every gap in result.culprits.gaps { procedure.gaps.has(gap) }
+  claim every task in result.culprits.tasks { procedure.tasks.has(task) }
+  claim is_hopeless(procedure)
+
   // The first `needed` suspects are in every conflict among them, so they stay in front.
   var suspects = lines_behind(procedure, steps), needed = 0
   while needed < suspects.size {
