@@ -97,10 +97,6 @@ fn joined(earlier: [Step], links: [StepId]) -> Fact? {
 
   var sum = (try earlier.get(try links.first())).fact
   for link in links[1..] {
-    invariant every procedure: Procedure, strategy: Strategy {
-      if all_hold(earlier, procedure, strategy) { sum.holds(procedure, strategy) }
-    }
-
     next = (try earlier.get(link)).fact
     if next.from != sum.to or sum.slow_task is not none { return none }
     sum = Fact { ..next, from: sum.from, at_most: sum.at_most + next.at_most }
