@@ -98,3 +98,14 @@ test "a plan that can't be delivered exits with 3" with scenarios {
     expect process.wait_for_exit(1m) == 3
   })
 }
+
+test "a damaged procedure is refused or answered" (position: u16, new_byte: u8?) {
+  var source = copy sounding
+  index = Int(position) % source.size
+  if new_byte is some(byte) { source[index] = byte } else { source.truncate(index) }
+  procedure = language.parse(source) catch _ { return }
+  (outcome, text) = check(procedure)
+  expect text.starts_with(
+    if outcome == :controllable { "Controllable" } else { "Not controllable" }
+  )
+}

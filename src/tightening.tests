@@ -1,4 +1,6 @@
+import random
 import ./game
+import ./procedure { Gap, Task }
 import ./samples { procedure_with }
 
 const s: Event = 0
@@ -75,4 +77,25 @@ test "the verdict is that of playing out every strategy" {
 
   // The samples are only a test if both verdicts are common.
   expect 1_500 < winnable < 3_500
+}
+
+// A search that closed a gap a minute at a time would never finish these.
+test "huge ranges that nearly tie are settled in few steps" {
+  set_time_limit(120s)
+  var rng = random.new(1)
+  for seed in 0..300 {
+    all = samples.parsed(samples.overcrowded_source(seed))
+    var procedure = Procedure { names: all.names }
+    for task in all.tasks {
+      (shortest, longest) = (task.shortest * 50_000_000, task.longest * 50_000_000 + rng.below(3))
+      procedure.tasks.push(Task { ..task, shortest, longest })
+    }
+
+    for gap in all.gaps {
+      procedure.gaps.push(Gap { ..gap, least: gap.least * 50_000_000 + rng.between(-2, 2) })
+      if not passes(procedure) { procedure.gaps.truncate(procedure.gaps.size - 1) }
+    }
+
+    expect tighten(procedure).steps.size < 1_000
+  }
 }

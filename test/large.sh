@@ -1,0 +1,33 @@
+#!/bin/sh
+# Runs the built program on long procedures, through a file and through a pipe.
+set -e
+
+# Prints a procedure with $1 observed tasks of 5 to 9 minutes, each 1 to 20 minutes after the last.
+# It may need 10 minutes for each, and its deadline allows $2 more.
+relay() {
+  echo "start end0"
+  for i in $(seq "$1"); do
+    echo "event begin$i end$i"
+    echo "gap end$((i - 1)) -> begin$i: 1 to 20"
+    echo "observe begin$i -> end$i: 5 to 9"
+  done
+  echo "deadline end$1: $(($1 * 10 + $2))"
+}
+
+expect_line() {
+  grep -qxF -- "$1" out || { echo "expected the line '$1'"; head out; exit 1; }
+}
+
+# 1,001 events, with no time to spare
+relay 500 0 > procedure
+"$PROGRAM" procedure > out
+expect_line 'begin1: do at minute 1'
+expect_line 'begin500: do from minute 2995 to 4991'
+expect_line '  1 to 20 minutes after end499'
+
+# 201 events, a minute short, where every line is to blame
+code=0
+relay 100 -1 | "$PROGRAM" - > out || code=$?
+test "$code" = 1
+test "$(grep -c '^  line ' out)" = 201
+expect_line '  line 302: deadline end100: 999'
