@@ -1,7 +1,7 @@
 // Decides whether a procedure is dynamically controllable, by applying the rules in argument.stet
 // until they add nothing or reach something impossible.
 import ./argument { Fact, Reason, Step, StepId, TaskId }
-import ./procedure { Event, Procedure }
+import ./procedure { Event, Procedure, start }
 
 // The steps end with an impossible fact. They include some that it doesn't rest on.
 pub data Defeated { steps: List<Step> }
@@ -20,7 +20,7 @@ pub fn tighten(procedure: Procedure) -> Bounds {
   bounds.add_given_facts()
   loop {
     known = bounds.steps.size
-    for id in 0..procedure.tasks.size {
+    for id in bounds.tasks_from_last() {
       bounds.allow_for_slow_end(id)
       bounds.allow_for_early_end(id)
     }
@@ -79,6 +79,16 @@ fn Bounds.add_given_facts(edit self) {
   }
 
   for event in 0..@rows.size { @add(:after_start(event)) }
+}
+
+// Any order gives the same bounds. In this one, a deadline passes back through a whole run of tasks
+// in one round.
+fn Bounds.tasks_from_last(self) -> List<TaskId> {
+  List<TaskId>
+    .filled_by(@procedure.tasks.size, id => id)
+    .sorted_by(
+      id => @at_most(@procedure.tasks[id].to, start) else panic("nothing happens before the start")
+    )
 }
 
 fn Bounds.allow_for_slow_end(edit self, id: TaskId) {
