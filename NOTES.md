@@ -11,3 +11,12 @@
 4. I'm only told that a procedure can't be done if the lines that I'm shown really defeat every strategy.
 5. Every window and wait is in whole minutes, and is no tighter than it has to be.
 6. A line that the checker can't understand is refused, and never skipped or guessed at.
+
+## Other rules
+- An event ends at most one observed task, and can't also be the end of a `choose`. A task may begin at the end of another, but tasks can't form a circle or end at the start.
+- An observed task needs a longest time, and may take no time at all. Observed and chosen durations can't be negative.
+- An empty range, or a gap from an event to itself, is a mistake in the file (exit 2) and not a conflict.
+- Only the first mistake in a file is reported. Names are compared exactly as they're typed.
+- Lines end with LF or CR LF. A CR inside a line is refused, since a comment could hide the statements after it.
+- A plan lists events by their earliest minute, which needn't be the order on the day. It leaves out most instructions that others imply.
+- Of events that always share a minute, one leads and the others are done "as soon as" it happens. An observed one leads, or else the first that was declared.
