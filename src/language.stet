@@ -86,7 +86,7 @@ fn expected_form(keyword: Str) -> Text {
 }
 
 fn Parser.add_event(edit self, name: Str) {
-  if not name.chars.all(is_name_char) {
+  if not is_name(name) {
     fail BadLine { message: "a name is made of letters, digits and _ - ' ." }
   }
 
@@ -98,12 +98,21 @@ fn Parser.add_event(edit self, name: Str) {
   @procedure.names.push(name)
 }
 
-fn is_name_char(char: Char) -> Bool {
-  match char {
-    'a'..='z' | 'A'..='Z' | '0'..='9' | '_' | '-' | '\'' | '.' => true
-    // Other scripts need more than letters, such as a macron that's typed by itself.
-    else => Int(char) > 127 and unicode.is_printable(char) and not char.is_space()
+// Many scripts need marks as well as letters, such as a vowel sign, or a macron that's typed by
+// itself. A mark belongs to the letter before it.
+fn is_name(word: Str) -> Bool {
+  var follows_letter = false
+  for char in word.chars {
+    // Some letters and marks are invisible, and would let two names look the same.
+    if unicode.is_default_ignorable(char) { return false }
+    is_mark = unicode.category(char) is :nonspacing_mark | :spacing_mark
+    follows_letter = unicode.is_letter(char) or (is_mark and follows_letter)
+    if not (follows_letter or unicode.is_digit(char) or char is '_' | '-' | '\'' | '.') {
+      return false
+    }
   }
+
+  true
 }
 
 fn Parser.event(self, name: Str) -> Event {

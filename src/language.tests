@@ -38,6 +38,36 @@ fn mistake_in(source: [u8]) -> Text {
   "no mistake"
 }
 
+test "a name may have any script's letters, with their marks, and digits" {
+  name = each("गुब्बारा", "気球", "บอลลูน", "obs٣", "e\u{323}\u{302}", "o'clock_2.b")
+  expect parse("start {name}").names == [name]
+}
+
+test "a name has no other punctuation or symbols, no stray marks and nothing invisible" {
+  name = each(
+    "a→b",
+    "“x”",
+    "a，b",
+    "a–b",
+    "o’clock",
+    "20°",
+    "x²",
+    "🎈",
+    "a\u{a0}b",
+    "\u{304}a",
+    "1\u{304}",
+    "a\u{3164}",
+    "a\u{fe0f}",
+  )
+  expect mistake_in("start s\nevent {name}")
+    == "line 2: a name is made of letters, digits and _ - ' ."
+}
+
+test "of ASCII, a name has just what README.md lists" {
+  allowed = "'-.0123456789ABCDEFGHIJKLMNOPQRSTUVWXYZ_abcdefghijklmnopqrstuvwxyz"
+  for byte in u8(0)..128 { expect is_name("a{Char(byte)}") == allowed.has(byte) }
+}
+
 // The statements begin on line 3.
 fn mistake_after_events(statements: Str) -> Text {
   mistake_in("start s\nevent a b c\n{statements}")
