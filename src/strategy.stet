@@ -2,10 +2,11 @@
 import ./procedure { Event, Gap, Procedure, Task, start }
 
 // The minute of each event, in one way that the procedure may go.
-pub data Run { times: List<Int> }
+pub spec data Run { times: List<Int> }
 
-// A strategy is known by the runs that it leads to, as the observed tasks' lengths vary.
-pub data Strategy { runs: List<Run> }
+// A strategy is known by the runs that it leads to, as the observed tasks' lengths vary. It has
+// to be spec data: a list in code has at most 2^48 items, which is too few runs for 49 tasks.
+pub spec data Strategy { runs: List<Run> }
 
 pub spec fn Run.time(self, event: Event) -> Int { @times.get(event) else 0 }
 
