@@ -1,6 +1,6 @@
 // What it means for staff to follow a plan. Only claims use this.
-import ./plan { Instruction }
-import ./procedure { Event }
+import ./plan { Entry, Instruction }
+import ./procedure { Event, Procedure, start }
 import ./strategy { Run }
 
 // Returns whether the instruction says, at this minute, that it's too soon to act.
@@ -33,4 +33,56 @@ pub proof fn needs_no_foresight(instruction: Instruction, run: Run, other: Run, 
   require look_alike(run, other, now)
   claim holds_back(instruction, run, now) == holds_back(instruction, other, now)
   claim is_due(instruction, run, now) == is_due(instruction, other, now)
+}
+
+// Staff don't act while a line holds them back. Once none does, they don't let a minute pass in
+// which one is due. This doesn't suppose that the lines agree, so staff who are held back past a
+// limit are still following them.
+pub spec fn follows_lines(run: Run, event: Event, lines: [Instruction]) -> Bool {
+  time = run.time(event)
+  (every line in lines { not holds_back(line, run, time) })
+    and ((any line in lines { holds_back(line, run, time - 1) })
+      or (every line in lines { not is_due(line, run, time - 1) }))
+}
+
+// Returns what staff are told about an event, with its window as a line that counts from the start.
+// They have no say in an observed event.
+pub spec fn lines_of(entry: Entry) -> [Instruction] {
+  match entry.timing {
+    :observed(_) => []
+    :chosen(instructions) => [:after(start, entry.earliest, entry.latest)] + instructions
+  }
+}
+
+// Returns whether the run begins at minute 0, and each task takes a time in the procedure's range.
+pub spec fn is_possible(run: Run, procedure: Procedure) -> Bool {
+  run.time(start) == 0
+    and every task in procedure.tasks { task.shortest <= run.length(task) <= task.longest }
+}
+
+pub spec fn follows(run: Run, procedure: Procedure, entries: [Entry]) -> Bool {
+  is_possible(run, procedure)
+    and every entry in entries { follows_lines(run, entry.event, lines_of(entry)) }
+}
+
+// Returns whether a run has these lengths, which are listed by the events that end the tasks.
+pub spec fn has_lengths(run: Run, procedure: Procedure, lengths: [Int]) -> Bool {
+  every task in procedure.tasks { lengths.get(task.to) == run.length(task) }
+}
+
+pub spec fn are_in_range(lengths: [Int], procedure: Procedure) -> Bool {
+  every task in procedure.tasks {
+    lengths.get(task.to) is some(length) and task.shortest <= length <= task.longest
+  }
+}
+
+// Returns whether the plan can be followed, however long each task takes within its whole range.
+pub spec fn suits_every_length(procedure: Procedure, entries: [Entry]) -> Bool {
+  every lengths: List<Int> {
+    if are_in_range(lengths, procedure) {
+      any run: Run {
+        has_lengths(run, procedure, lengths) and follows(run, procedure, entries)
+      }
+    }
+  }
 }

@@ -2,6 +2,7 @@
 import cli
 import io
 import system
+import ./audit
 import ./conflict
 import ./conflict_text
 import ./language
@@ -29,7 +30,9 @@ fn check(procedure: Procedure) -> (Outcome, Text) {
     return (:defeated, conflict_text.render(conflict.isolate(procedure, e.steps)))
   }
 
-  (:controllable, plan_text.render(procedure, plan.make(procedure, bounds)))
+  entries = plan.make(procedure, bounds)
+  checked = audit.check(procedure, entries) else panic("a plan failed its check")
+  (:controllable, plan_text.render(checked))
 }
 
 fn report(outcome: Outcome, message: Str) -> u8 {

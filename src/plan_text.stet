@@ -1,13 +1,14 @@
 // Words a plan for the staff who follow it.
+import ./audit { CheckedPlan }
 import ./plan { Entry, Instruction }
-import ./procedure { Procedure, start }
+import ./procedure { start }
 import ./wording { minutes, span }
 
-pub fn render(procedure: Procedure, entries: [Entry]) -> Text {
-  names = procedure.names
+pub fn render(checked: CheckedPlan) -> Text {
+  names = checked.procedure.names
   var text = "Controllable: keep to every line below, and every gap and deadline will be met.\n\n"
   text.add("{names[start]}: minute 0\n")
-  for entry in entries {
+  for entry in checked.entries {
     match entry.timing {
       :observed(task) => {
         text.add("{names[entry.event]}: expect {window(entry)}\n")

@@ -2,7 +2,7 @@
 // so they can't act on the length of a task that hasn't finished.
 import random
 import ./game { Move, Position, Solver, Times }
-import ./procedure { Event }
+import ./procedure { Event, Procedure }
 import ./samples
 import ./tightening
 
@@ -16,7 +16,8 @@ type Sheet { windows: List<(Int, Int?)>, lines: List<List<Line>> }
 
 fn printed_sheet(procedure: Procedure) -> Sheet? {
   bounds = tightening.tighten(procedure) catch _ { return none }
-  text = render(procedure, plan.make(procedure, bounds))
+  entries = plan.make(procedure, bounds)
+  text = render(audit.check(procedure, entries) else panic("{entries} failed for {procedure}"))
   size = procedure.names.size
   var sheet = Sheet { windows: List.filled(size, (-1, none)), lines: List.filled(size, []) }
   var event = start

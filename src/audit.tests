@@ -1,0 +1,51 @@
+import ./plan { Instruction }
+import ./procedure { Event, Task }
+import ./samples { procedure_with }
+import ./tightening
+
+const a: Event = 1
+const b: Event = 2
+const c: Event = 3
+const d: Event = 4
+
+fn entries_for(procedure: Procedure) -> List<Entry>? {
+  plan.make(procedure, tightening.tighten(procedure) catch _ { return none })
+}
+
+// Returns whether the procedure's plan still passes once this has changed its entries, which are in
+// the order of their events.
+fn passes_after(statements: [Str], change: fn(edit List<Entry>)) -> Bool {
+  procedure = procedure_with(statements)
+  var entries = entries_for(procedure) else panic("the sample is controllable")
+  entries.sort_by(entry => entry.event)
+  expect check(procedure, entries) is not none
+  change(edit entries)
+  check(procedure, entries) is not none
+}
+
+fn passes_with(statements: [Str], event: Event, instructions: List<Instruction>) -> Bool {
+  passes_after(statements, (edit entries) => entries[event - 1].timing = :chosen(instructions))
+}
+
+const flight = "observe a -> b: 5 to 20"
+const flight_task = Task { from: a, to: b, shortest: 5, longest: 20, line: 3 }
+
+test "a plan has to list each event once" {
+  expect not passes_after([flight], (edit entries) => entries.truncate(3))
+  expect not passes_after([flight], (edit entries) => entries.push(entries[0]))
+  expect not passes_after([flight], (edit entries) => entries[3].event = each(0, 3, 5))
+}
+
+test "a plan can't show a narrower range, or tell staff when a task is to end" {
+  narrower = each(Task { ..flight_task, shortest: 6 }, Task { ..flight_task, longest: 19 })
+  expect not passes_after([flight], (edit entries) => entries[b - 1].timing = :observed(narrower))
+  expect not passes_with([flight], c, [:wait(narrower, 10)])
+  expect not passes_with([flight], b, [:after(a, 5, 20)])
+}
+
+test "events can't wait for each other, or for one that doesn't exist" {
+  expect not passes_with(["gap c -> d: at least 0"], c, [:after(d, 0, none)])
+  expect not passes_with([flight], a, [:after(b, 0, none)])
+  expect not passes_with([flight], a, [:wait(flight_task, 10)])
+  expect not passes_with([], a, [each(Instruction.after(5, 0, none), :within(5, 1))])
+}
