@@ -1,15 +1,24 @@
 // Checks a plan just before it's printed. It reads only the procedure and the plan's own windows
 // and instructions, so it doesn't rely on the tightening, or on which instructions were left out.
-import ./following { suits_every_length }
+import ./following { goes_as_planned, is_possible, keeps_every_line, suits_every_length }
+import ./limits { Network, Reach, all_kept }
+import ./plan_limits
+import ./strategy { Run }
 import ./plan { Entry }
 import ./procedure { Procedure }
-import ./sheet { Sheet, can_be_followed, covers }
+import ./sheet { Sheet, can_be_followed, covers, lines_are_the_entries }
 
 pub type CheckedPlan { pub readonly procedure: read Procedure, pub readonly entries: [Entry] }
   // Every event is listed once, and each observed task is shown with the procedure's own range.
   claim covers(@procedure, @entries)
   // No range is narrowed: whatever time each task takes, there's a way to follow the plan.
   claim suits_every_length(@procedure, @entries)
+  // Staff who keep to every line meet every gap and deadline.
+  claim every run: Run {
+    if is_possible(run, @procedure) and keeps_every_line(run, @entries) {
+      goes_as_planned(run, @procedure, @entries)
+    }
+  }
 
 // Returns none if the plan can't be shown to be right.
 pub fn check(procedure: Procedure, entries: [Entry]) -> CheckedPlan? {
@@ -18,6 +27,45 @@ pub fn check(procedure: Procedure, entries: [Entry]) -> CheckedPlan? {
   }
 
   sheet = try Sheet.of(procedure, entries)
+  if not keeps_its_promises(sheet) { return none }
   proof can_be_followed(sheet)
+  prove every run: Run {
+    if is_possible(run, procedure) and keeps_every_line(run, entries) {
+      goes_as_planned(run, procedure, entries)
+    }
+  } by {
+    lines_are_the_entries(sheet, run)
+  }
+
   CheckedPlan { procedure, entries }
+}
+
+fn keeps_its_promises(sheet: Sheet) -> Bool {
+  claim every run: Run {
+    if result and sheet.is_never_early(run) and sheet.is_never_late(run) {
+      goes_as_planned(run, sheet.procedure, sheet.entries)
+    }
+  }
+
+  size = sheet.lines.size
+  certain = Network(plan_limits.certain(sheet), size)
+  due = Network(plan_limits.due(sheet), size)
+  promised = plan_limits.promised(sheet)
+  if not promised.all(limit => limit.from < size and limit.to < size) { return false }
+  for event in 0..size {
+    invariant every run: Run {
+      if all_kept(certain.limits, run) and all_kept(due.limits, run) {
+        every limit in promised { limit.from >= event or limit.is_kept(run) }
+      }
+    }
+
+    // Staff can only rely on a chain that goes back to what has happened, and then on to what's
+    // due.
+    reach = due.extend(certain.extend(Reach(event, size)))
+    if not promised.all(limit => limit.from != event or reach.is_within(limit.to, limit.at_most)) {
+      return false
+    }
+  }
+
+  true
 }

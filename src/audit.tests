@@ -49,3 +49,42 @@ test "events can't wait for each other, or for one that doesn't exist" {
   expect not passes_with([flight], a, [:wait(flight_task, 10)])
   expect not passes_with([], a, [each(Instruction.after(5, 0, none), :within(5, 1))])
 }
+
+test "a plan that's a minute too loose for a gap is refused" {
+  statements = ["gap c -> d: 3 to 8"]
+  expect passes_with(statements, d, [:after(c, 3, 8)])
+  expect not passes_with(statements, d, [
+    each(Instruction.after(c, 2, 8), :after(c, 3, 9), :after(c, 3, none), :within(c, 8)),
+  ])
+}
+
+test "a plan that's a minute too loose for a deadline, or for a task's window, is refused" {
+  statements = [flight, "deadline b: 30"]
+  expect not passes_after(statements, (edit entries) => entries[a - 1].latest = 11)
+  expect not passes_after(statements, (edit entries) => entries[b - 1].latest = 29)
+  expect not passes_after(statements, (edit entries) => entries[b - 1].earliest = 6)
+}
+
+test "a wait that's a minute too short, or missing, is refused" {
+  statements = [flight, "gap c -> b: -3 to 4"]
+  expect passes_with(statements, c, [:within(b, 3), :wait(flight_task, 16)])
+  expect not passes_with(statements, c, [:within(b, 3), :wait(flight_task, 15)])
+  expect not passes_with(statements, c, [:within(b, 3), :after(a, 5, none)])
+}
+
+// A good plan that was refused would stop the program.
+test "the plan passes after each gap that can be added to a procedure" {
+  set_time_limit(120s)
+  for seed in 0..1_000 {
+    all = samples.parsed(samples.tied_source(seed))
+    var procedure = Procedure { ..all, gaps: [] }
+    for gap in all.gaps {
+      procedure.gaps.push(gap)
+      if entries_for(procedure) is some(entries) {
+        expect (seed, gap.line, check(procedure, entries) is not none) == (seed, gap.line, true)
+      } else {
+        procedure.gaps.truncate(procedure.gaps.size - 1)
+      }
+    }
+  }
+}

@@ -65,6 +65,27 @@ pub spec fn follows(run: Run, procedure: Procedure, entries: [Entry]) -> Bool {
     and every entry in entries { follows_lines(run, entry.event, lines_of(entry)) }
 }
 
+// Returns whether no event is too soon or too late for any of its lines.
+pub spec fn keeps_every_line(run: Run, entries: [Entry]) -> Bool {
+  every entry in entries {
+    time = run.time(entry.event)
+    every line in lines_of(entry) {
+      not holds_back(line, run, time) and not is_due(line, run, time - 1)
+    }
+  }
+}
+
+pub spec fn is_in_window(run: Run, entry: Entry) -> Bool {
+  time = run.time(entry.event)
+  time >= entry.earliest and (if entry.latest is some(latest) { time <= latest } else { true })
+}
+
+// Returns whether the run meets every gap and deadline, and each event, even one that's only
+// observed, falls in the window that the plan shows.
+pub spec fn goes_as_planned(run: Run, procedure: Procedure, entries: [Entry]) -> Bool {
+  run.succeeds_at(procedure) and every entry in entries { is_in_window(run, entry) }
+}
+
 // Returns whether a run has these lengths, which are listed by the events that end the tasks.
 pub spec fn has_lengths(run: Run, procedure: Procedure, lengths: [Int]) -> Bool {
   every task in procedure.tasks { lengths.get(task.to) == run.length(task) }

@@ -65,6 +65,36 @@ pub fn overcrowded_source(seed: Int) -> Text {
   source
 }
 
+// Makes up a procedure with 4 to 14 events, whose gaps are mostly too many to fit. Its numbers are
+// close together, so that events often share a minute and limits often imply each other.
+pub fn tied_source(seed: Int) -> Text {
+  var rng = random.new(seed)
+  size = rng.between(4, 14)
+  spread = rng.between(1, 8)
+  share_observed = rng.float()
+  var source = declarations(size)
+  var order = List.filled_by(size, event => event)
+  rng.shuffle(edit order[1..])
+  for at in 1..size {
+    if rng.chance(0.7 * share_observed) {
+      shortest = rng.below(3)
+      longest = shortest + rng.below(2 * spread)
+      source.add("observe e{order[rng.below(at)]} -> e{order[at]}: {shortest} to {longest}\n")
+    }
+  }
+
+  for _ in 0..4 * size {
+    from = rng.below(size)
+    to = (from + rng.between(1, size - 1)) % size
+    least = rng.between(-spread, spread / 2)
+    most = least + rng.below(2 * spread)
+    range = if rng.chance(0.6) { "at least {least}" } else { "{least} to {most}" }
+    source.add("gap e{from} -> e{to}: {range}\n")
+  }
+
+  source
+}
+
 fn declarations(size: Int) -> Text {
   var source = "start e0\n"
   for event in 1..size { source.add("event e{event}\n") }

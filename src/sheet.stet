@@ -4,8 +4,8 @@ part proofs/sheet
 
 import graph
 import ./following {
-  are_in_range, follows, follows_lines, has_lengths, holds_back, is_possible, lines_of,
-  suits_every_length,
+  are_in_range, follows, follows_lines, has_lengths, holds_back, is_due, keeps_every_line,
+  is_possible, lines_of, suits_every_length,
 }
 import ./plan { Entry, Instruction }
 import ./procedure { Event, Procedure, Task, start }
@@ -21,6 +21,11 @@ pub type Sheet {
   claim covers(@procedure, @entries)
   claim are_listed(@lines, @procedure, @entries)
   claim are_ranked(@ranks, @procedure, @lines)
+  claim every own in @lines {
+    every line in own {
+      if line is :wait(task, _) { @procedure.tasks.has(task) }
+    }
+  }
 
 // Returns none if the entries don't fit the procedure, or events wait for each other.
 pub fn Sheet.of(procedure: Procedure, entries: [Entry]) -> Sheet? {
@@ -44,6 +49,18 @@ pub fn Sheet.of(procedure: Procedure, entries: [Entry]) -> Sheet? {
   ranks = try propose_ranks(procedure, lines)
   if not are_ranked(ranks, procedure, lines) { return none }
   Sheet { procedure, entries, lines, ranks }
+}
+
+pub spec fn Sheet.is_never_early(self, run: Run) -> Bool {
+  is_possible(run, @procedure) and every event, lines in @lines {
+    every line in lines { not holds_back(line, run, run.time(event)) }
+  }
+}
+
+pub spec fn Sheet.is_never_late(self, run: Run) -> Bool {
+  every event, lines in @lines {
+    every line in lines { not is_due(line, run, run.time(event) - 1) }
+  }
 }
 
 // Returns whether there's one entry for each event but the start, and the entries have each task

@@ -2,6 +2,12 @@
 // staff do everything as soon as they may.
 part of sheet
 
+pub proof fn lines_are_the_entries(sheet: Sheet, run: Run) {
+  require is_possible(run, sheet.procedure)
+  claim keeps_every_line(run, sheet.entries)
+    == (sheet.is_never_early(run) and sheet.is_never_late(run))
+}
+
 pub proof fn can_be_followed(sheet: Sheet) {
   claim suits_every_length(sheet.procedure, sheet.entries)
 
