@@ -1,11 +1,12 @@
 // Checks a plan just before it's printed. It reads only the procedure and the plan's own windows
 // and instructions, so it doesn't rely on the tightening, or on which instructions were left out.
-import ./following { goes_as_planned, is_possible, keeps_every_line, suits_every_length }
+import ./following { follows, goes_as_planned, keeps_every_line, suits_every_length }
 import ./limits { Network, Reach, all_kept }
 import ./plan_limits
 import ./strategy { Run }
 import ./plan { Entry }
 import ./procedure { Procedure }
+import ./readiness
 import ./sheet { Sheet, can_be_followed, covers, lines_are_the_entries }
 
 pub type CheckedPlan { pub readonly procedure: read Procedure, pub readonly entries: [Entry] }
@@ -13,10 +14,10 @@ pub type CheckedPlan { pub readonly procedure: read Procedure, pub readonly entr
   claim covers(@procedure, @entries)
   // No range is narrowed: whatever time each task takes, there's a way to follow the plan.
   claim suits_every_length(@procedure, @entries)
-  // Staff who keep to every line meet every gap and deadline.
+  // Staff who follow it are never stuck between two lines, and meet every gap and deadline.
   claim every run: Run {
-    if is_possible(run, @procedure) and keeps_every_line(run, @entries) {
-      goes_as_planned(run, @procedure, @entries)
+    if follows(run, @procedure, @entries) {
+      keeps_every_line(run, @entries) and goes_as_planned(run, @procedure, @entries)
     }
   }
 
@@ -27,11 +28,11 @@ pub fn check(procedure: Procedure, entries: [Entry]) -> CheckedPlan? {
   }
 
   sheet = try Sheet.of(procedure, entries)
-  if not keeps_its_promises(sheet) { return none }
+  if not readiness.is_never_stuck(sheet) or not keeps_its_promises(sheet) { return none }
   proof can_be_followed(sheet)
   prove every run: Run {
-    if is_possible(run, procedure) and keeps_every_line(run, entries) {
-      goes_as_planned(run, procedure, entries)
+    if follows(run, procedure, entries) {
+      keeps_every_line(run, entries) and goes_as_planned(run, procedure, entries)
     }
   } by {
     lines_are_the_entries(sheet, run)

@@ -88,3 +88,27 @@ test "the plan passes after each gap that can be added to a procedure" {
     }
   }
 }
+
+// In each of these, a run that kept every line would meet every gap. But there may be no such run.
+test "a plan whose lines contradict each other is refused" {
+  expect not passes_with([], d, [:after(c, 5, 4)])
+  expect not passes_after([], (edit entries) => entries[d - 1] = Entry {
+    ..entries[d - 1],
+    earliest: 5,
+    latest: 4,
+  })
+}
+
+test "a plan that lets staff leave an event too late for the next is refused" {
+  statements = ["gap c -> d: at least 3", "deadline d: 10"]
+  expect not passes_after(statements, (edit entries) => entries[c - 1].latest = each(8, 1000))
+}
+
+test "a plan that only works if a task is quick, or if its end is foreseen, is refused" {
+  expect not passes_with([flight], c, [:after(a, 0, 19), :after(b, 0, none)])
+  expect passes_with([flight], c, [:after(a, 0, 20), :after(b, 0, none)])
+  expect not passes_with([flight], c, [:within(b, 0), :after(a, 6, none)])
+  expect passes_with([flight], c, [:within(b, 0), :after(a, 5, none)])
+  expect not passes_with([flight], c, [:after(a, 0, 9), :wait(flight_task, 10)])
+  expect passes_with([flight], c, [:after(a, 0, 10), :wait(flight_task, 10)])
+}

@@ -22,7 +22,8 @@ pub spec fn Reach.holds(self, run: Run) -> Bool {
 }
 
 pub fn Reach.new(from: Event, event_count: Size) -> Reach {
-  claim result.from == from and every run: Run { result.holds(run) }
+  claim result.from == from and result.bounds.size == event_count
+  claim every run: Run { result.holds(run) }
 
   var bounds = List<Int?>.filled(event_count, none)
   bounds[from] = 0
@@ -46,7 +47,7 @@ pub fn Network.new(take limits: List<Limit>, event_count: Size) -> Network {
 
 // Follows every chain of limits on from what's known. It only ends if some run keeps them all.
 pub fn Network.extend(self, known: Reach) -> Reach {
-  claim result.from == known.from
+  claim result.from == known.from and result.bounds.size == known.bounds.size
   claim every run: Run {
     if known.holds(run) and all_kept(@limits, run) { result.holds(run) }
   }
@@ -73,7 +74,7 @@ pub fn Network.extend(self, known: Reach) -> Reach {
 
 // Returns whether the limit gave its `to` a tighter bound.
 fn Reach.tighten(edit self, limit: Limit) -> Bool {
-  claim @from == old @from
+  claim @from == old @from and @bounds.size == old @bounds.size
   claim every run: Run {
     if (old self).holds(run) and limit.is_kept(run) { @holds(run) }
   }

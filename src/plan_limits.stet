@@ -44,6 +44,16 @@ pub fn due(sheet: Sheet) -> List<Limit> {
     if is_possible(run, sheet.procedure) { all_kept(result, run) == sheet.is_never_late(run) }
   }
 
+  // Staff who follow the plan only miss a limit if they're held back when it falls due.
+  claim every run: Run {
+    every limit in result {
+      if sheet.is_followed(run)
+          and sheet.is_ready(run, limit.to, run.time(limit.from) + limit.at_most) {
+        limit.is_kept(run)
+      }
+    }
+  }
+
   var found =
     sheet.procedure.tasks.map(task => Limit { from: task.from, to: task.to, at_most: task.longest })
   for event, lines in sheet.lines {

@@ -63,6 +63,15 @@ pub spec fn Sheet.is_never_late(self, run: Run) -> Bool {
   }
 }
 
+pub spec fn Sheet.is_followed(self, run: Run) -> Bool {
+  is_possible(run, @procedure) and every event, lines in @lines { follows_lines(run, event, lines) }
+}
+
+// Returns whether no line holds the event back at this minute.
+pub spec fn Sheet.is_ready(self, run: Run, event: Event, now: Int) -> Bool {
+  event < @lines.size and every line in @lines[event] { not holds_back(line, run, now) }
+}
+
 // Returns whether there's one entry for each event but the start, and the entries have each task
 // with the procedure's own range, and give no instructions for its end.
 pub fn covers(procedure: Procedure, entries: [Entry]) -> Bool {

@@ -4,8 +4,24 @@ part of sheet
 
 pub proof fn lines_are_the_entries(sheet: Sheet, run: Run) {
   require is_possible(run, sheet.procedure)
+  claim follows(run, sheet.procedure, sheet.entries) == sheet.is_followed(run)
   claim keeps_every_line(run, sheet.entries)
     == (sheet.is_never_early(run) and sheet.is_never_late(run))
+}
+
+pub proof fn nothing_precedes_the_start(sheet: Sheet, run: Run, event: Event) {
+  require sheet.is_never_early(run), event < sheet.lines.size
+  claim run.time(event) >= 0
+  decreases sheet.rank(event)
+
+  if sheet.entries.first_where(entry => entry.event == event) is some(entry) {
+    match entry.timing {
+      :observed(task) => nothing_precedes_the_start(sheet, run, task.from)
+      :chosen(_) => {
+        prove not holds_back(sheet.lines[event][0], run, run.time(event))
+      }
+    }
+  }
 }
 
 pub proof fn can_be_followed(sheet: Sheet) {
