@@ -11,23 +11,42 @@ type Line =
   | not_after(anchor: Event, minutes: Int)
   | either(end: Event, beginning: Event, minutes: Int)
 
-// Each event's window and instructions, as read from the text.
-type Sheet { windows: List<(Int, Int?)>, lines: List<List<Line>> }
+type ShownTask { from: Event, shortest: Int, longest: Int }
+
+// Each event's window and instructions, and the task that it ends, as read from the text.
+type Sheet { windows: List<(Int, Int?)>, lines: List<List<Line>>, tasks: List<ShownTask?> }
+
+fn entries_for(procedure: Procedure) -> List<Entry>? {
+  plan.make(procedure, tightening.tighten(procedure) catch _ { return none })
+}
 
 fn printed_sheet(procedure: Procedure) -> Sheet? {
-  bounds = tightening.tighten(procedure) catch _ { return none }
-  entries = plan.make(procedure, bounds)
-  text = render(audit.check(procedure, entries) else panic("{entries} failed for {procedure}"))
+  entries = try entries_for(procedure)
+  read_back(audit.check(procedure, entries) else panic("{entries} failed for {procedure}"))
+}
+
+fn read_back(checked: CheckedPlan) -> Sheet {
+  procedure = checked.procedure
+  text = render(checked)
   size = procedure.names.size
-  var sheet = Sheet { windows: List.filled(size, (-1, none)), lines: List.filled(size, []) }
+  var sheet = Sheet {
+    windows: List.filled(size, (-1, none)),
+    lines: List.filled(size, []),
+    tasks: List.filled(size, none),
+  }
+
   var event = start
   for line in text.lines()[2..] {
     words = line.words().list()
-    if line.starts_with(" ") {
+    if words is ["observed,", ..] {
+      sheet.tasks[event] = read_task(procedure, words[1..])
+    } else if line.starts_with(" ") {
       sheet.lines[event].append(read_instruction(procedure, words))
     } else {
       event = named(procedure, words[0].trim_suffix(":"))
       (earliest, latest) = read_window(words[1..])
+      expect sheet.windows[event].0 == -1
+      expect (words[1] == "expect") == game.is_observed(procedure, event)
       sheet.windows[event] = (earliest, latest)
       sheet.lines[event].push(:not_before(start, earliest))
       if latest is some(minute) { sheet.lines[event].push(:not_after(start, minute)) }
@@ -54,9 +73,24 @@ fn read_window(words: [Str]) -> (Int, Int?) {
   }
 }
 
+fn read_task(procedure: Procedure, words: [Str]) -> ShownTask {
+  match words {
+    ["exactly", n, _, "after", name] => ShownTask {
+      from: named(procedure, name),
+      shortest: whole(n),
+      longest: whole(n),
+    }
+    [n, "to", m, _, "after", name] => ShownTask {
+      from: named(procedure, name),
+      shortest: whole(n),
+      longest: whole(m),
+    }
+    else => panic("{words} isn't a task")
+  }
+}
+
 fn read_instruction(procedure: Procedure, words: [Str]) -> List<Line> {
   match words {
-    ["observed,", ..] => []
     ["not", "before", name] => [:not_before(named(procedure, name), 0)]
     ["as", "soon", "as", name, "happens"] => between(named(procedure, name), 0, 0)
     ["at", "least", n, _, "after", name] => [:not_before(named(procedure, name), whole(n))]
@@ -186,15 +220,15 @@ test "a plan for a longer procedure succeeds in random runs" {
   set_time_limit(120s)
   var rng = random.new(1)
   for seed in 0..100 {
-    procedure = crowded_procedure(seed)
+    procedure = crowded_procedure(samples.overcrowded_source(seed))
     sheet = printed_sheet(procedure) else panic("only gaps that leave a plan were kept")
     for _ in 0..20 { play_at_random(procedure, sheet, edit rng) }
   }
 }
 
 // Keeps each gap that leaves the procedure controllable, so that it ends up only just so.
-fn crowded_procedure(seed: Int) -> Procedure {
-  all = samples.parsed(samples.overcrowded_source(seed))
+fn crowded_procedure(source: Str) -> Procedure {
+  all = samples.parsed(source)
   var procedure = Procedure { ..all, gaps: [] }
   for gap in all.gaps {
     procedure.gaps.push(gap)
@@ -202,4 +236,79 @@ fn crowded_procedure(seed: Int) -> Procedure {
   }
 
   procedure
+}
+
+// The proofs are about a plan's entries, so this is what ties them to the text.
+test "the text says just what the entries do, and shows each task's whole range" {
+  set_time_limit(120s)
+  for seed in 0..1_000 {
+    procedure = crowded_procedure(samples.tied_source(seed))
+    sheet = printed_sheet(procedure) else panic("only gaps that leave a plan were kept")
+    for entry in entries_for(procedure) else [] {
+      expect sheet.windows[entry.event] == (entry.earliest, entry.latest)
+      var expected = meaning(:after(start, entry.earliest, entry.latest))
+      if entry.timing is :chosen(instructions) {
+        expected.append(instructions.flat_map(instruction => meaning(instruction)))
+      }
+
+      expect sheet.lines[entry.event] == expected
+      expect sheet.tasks[entry.event]
+        == procedure.task_ending_at(entry.event).map(task => ShownTask {
+          from: task.from,
+          shortest: task.shortest,
+          longest: task.longest,
+        })
+    }
+  }
+}
+
+fn meaning(instruction: Instruction) -> List<Line> {
+  match instruction {
+    :after(anchor, least, none) => [:not_before(anchor, least)]
+    :after(anchor, least, some(most)) => between(anchor, least, most)
+    :within(anchor, most) => [:not_after(anchor, most)]
+    :wait(task, minutes) => [:either(task.to, task.from, minutes)]
+  }
+}
+
+// The game knows nothing of following.stet, so this tests the definitions that the proofs rest on.
+test "a damaged plan that passes its check can't be lost, and never leaves staff stuck" {
+  set_time_limit(120s)
+  var rng = random.new(1), passed = 0, refused = 0
+  for seed in 0..5_000 {
+    procedure = samples.parsed(samples.small_source(seed))
+    entries = entries_for(procedure) else continue
+    for _ in 0..10 {
+      var damaged = copy entries
+      damage(edit damaged[rng.below(entries.size)], procedure, edit rng)
+      if audit.check(procedure, damaged) is some(checked) {
+        sheet = read_back(checked)
+        _ = endings(procedure, position => sheet.allowed_moves(procedure, position))
+        if damaged != entries { passed += 1 }
+      } else {
+        refused += 1
+      }
+    }
+  }
+
+  expect passed > 1_000 and refused > 1_000
+}
+
+fn damage(edit entry: Entry, procedure: Procedure, edit rng: random.Rng) {
+  :chosen(given) = entry.timing else return
+  var instructions = copy given
+  if not instructions.is_empty() and rng.chance(0.5) { instructions.remove(rng.below(given.size)) }
+  anchor = rng.below(procedure.names.size)
+  minutes = rng.below(4)
+  match rng.below(7) {
+    0 => entry.earliest = max(entry.earliest + rng.between(-1, 1), 0)
+    1 => entry.latest = entry.latest.map(latest => max(latest + rng.between(-1, 1), 0))
+    2 => instructions.push(:after(anchor, minutes, none))
+    3 => instructions.push(:after(anchor, minutes, minutes + rng.below(3)))
+    4 => instructions.push(:within(anchor, minutes))
+    5 => if rng.choice(procedure.tasks) is some(task) { instructions.push(:wait(task, minutes)) }
+    else => {}
+  }
+
+  entry.timing = :chosen(instructions)
 }
