@@ -1,6 +1,10 @@
 // Reads the procedure language, which README.md describes.
 import unicode
 import ./procedure { Event, Gap, Procedure, SignedMinutes, Task, max_minutes, start }
+import ./source {
+  declares, drops_nothing, has_statements_of, is_as_written, lines_in, says_gap, says_range,
+  says_task, statement_of, words_of,
+}
 
 // `line` is none if the mistake is in the file as a whole.
 pub data Mistake { line: Int?, message: Text }
@@ -19,13 +23,25 @@ type Parser {
   events: Map<Text, Event> = Map(),
   chosen_at: Map<Event, Int> = Map(),  // the line of a `choose` that ends at the event
 }
+  claim every name, event in @events { @procedure.names.get(event) == name }
+  claim every event, name in @procedure.names { @events.get(name) == event }
 
 const byte_order_mark = "\u{feff}"
 
 // Fails with the first mistake.
 pub fn parse(source: [u8]) -> Procedure {
+  // No line is skipped, and each gap and task is just what its line says.
+  claim if succeeds {
+    has_statements_of(result, lines_in(source)) and drops_nothing(result) and is_as_written(result)
+  }
+
   var parser = Parser {}
-  for index, bytes in lines_of(source) {
+  lines = (source.strip_prefix(byte_order_mark) else source).split('\n').list()
+  prove lines == lines_in(source)
+  for index, bytes in lines {
+    invariant has_statements_of(parser.procedure, lines[..index])
+    invariant drops_nothing(parser.procedure) and is_as_written(parser.procedure)
+
     line = index + 1
     parser.add_line(bytes, line) catch e { fail Mistake { line, message: e.message } }
   }
@@ -37,29 +53,49 @@ pub fn parse(source: [u8]) -> Procedure {
   take parser.procedure
 }
 
-fn lines_of(source: [u8]) -> List<[u8]> {
-  (source.strip_prefix(byte_order_mark) else source).split('\n').map(line => line.trim())
-}
+fn statement_in(bytes: [u8]) -> Text {
+  claim if succeeds { result == statement_of(bytes) }
 
-fn statement_in(line: [u8]) -> Str {
+  line = bytes.trim()
+
   // In a file whose lines end with CR alone, the first comment would hide the rest.
   if line.has('\r') {
     fail BadLine { message: "lines have to end with LF or CR LF" }
   }
 
-  line.cut('#').0.trim().utf8() else fail BadLine { message: "this line isn't UTF-8" }
+  statement = line.cut('#').0.trim().utf8() else fail BadLine { message: "this line isn't UTF-8" }
+  statement.words().list().join(" ")
 }
 
 fn Parser.add_line(edit self, bytes: [u8], line: Int) {
+  proved require not @procedure.statements.has(line)
+  proved require drops_nothing(@procedure) and is_as_written(@procedure)
+  claim if succeeds { drops_nothing(@procedure) and is_as_written(@procedure) }
+  claim if succeeds {
+    (statement_of(bytes).is_empty() or @procedure.statements.has(line))
+      and (if @procedure.statements.get(line) is some(text) { text == statement_of(bytes) })
+      and every other: Int {
+        other == line or @procedure.statements.get(other) == (old @procedure).statements.get(other)
+      }
+  }
+
   statement = statement_in(bytes)
+  if statement.is_empty() { return }
   spaced = statement.replace("->", " -> ").replace(":", " : ")
   words = spaced.words().list()
-  keyword = words.first() else return
+  prove words == words_of(statement)
+  @add_statement(words, line)
+  @procedure.statements[line] = statement
+}
+
+fn Parser.add_statement(edit self, words: [Str], line: Int) {
+  claim if succeeds { adds(old @procedure, @procedure, words, line) }
+
+  keyword = words[0]
   if @events.is_empty() != (keyword == "start") {
     fail BadLine { message: "a procedure has one `start NAME`, before its other statements" }
   }
 
-  @procedure.statements[line] = statement.words().list().join(" ")
   match words {
     ["start", name] => @add_event(name)
     ["event", _, ..] => for name in words[1..] { @add_event(name) }
@@ -73,6 +109,28 @@ fn Parser.add_line(edit self, bytes: [u8], line: Int) {
       @add_gap(start, @event(name), parse_range(["at", "most", minute]), line)
     else => fail BadLine { message: "expected {expected_form(keyword)}" }
   }
+}
+
+// Returns whether `after` has what these words say, and is otherwise the same as `before`.
+spec fn adds(before: Procedure, after: Procedure, words: [[u8]], line: Int) -> Bool {
+  names = after.names
+  identical(after.statements, before.statements)
+    and before.names.is_prefix_of(names)
+    and if after.gaps.size > before.gaps.size {
+      gap = after.gaps[before.gaps.size]
+      after.gaps == before.gaps + [gap]
+        and after.tasks == before.tasks
+        and gap.line == line
+        and says_gap(words, names, gap)
+    } else if after.tasks.size > before.tasks.size {
+      task = after.tasks[before.tasks.size]
+      after.tasks == before.tasks + [task]
+        and after.gaps == before.gaps
+        and task.line == line
+        and says_task(words, names, task)
+    } else {
+      after.gaps == before.gaps and after.tasks == before.tasks and declares(words, names)
+    }
 }
 
 fn expected_form(keyword: Str) -> Text {
@@ -170,6 +228,8 @@ fn parse_duration(words: [Str]) -> Range {
 }
 
 fn parse_range(words: [Str]) -> Range {
+  claim if succeeds { says_range(words, result.least, result.most) }
+
   range = match words {
     [least, "to", most] => Range { least: parse_minutes(least), most: parse_minutes(most) }
     ["exactly", time] => Range { least: parse_minutes(time), most: parse_minutes(time) }

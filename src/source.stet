@@ -1,0 +1,93 @@
+// What the lines of a procedure's file say, by README.md's rules. Only claims use this.
+import ./procedure { Event, Gap, Procedure, Task, start }
+
+pub spec fn lines_in(source: [u8]) -> [[u8]] {
+  (source.strip_prefix("\u{feff}") else source).parts('\n')
+}
+
+// A line without its comment, and with one space between words. It's empty if that leaves nothing.
+pub spec fn statement_of(line: [u8]) -> [u8] { line.trim().cut('#').0.trim().word_list().join(" ") }
+
+// An arrow or a colon is a word, even with no space around it.
+pub spec fn words_of(statement: [u8]) -> [[u8]] {
+  statement.replace("->", " -> ").replace(":", " : ").word_list()
+}
+
+// Returns whether the procedure has the statement of each of these lines, by its number, and no
+// other.
+pub spec fn has_statements_of(procedure: Procedure, lines: [[u8]]) -> Bool {
+  (every index, line in lines {
+    statement_of(line).is_empty() or procedure.statements.has(index + 1)
+  })
+    and every number, statement in procedure.statements {
+      1 <= number <= lines.size and statement == statement_of(lines[number - 1])
+    }
+}
+
+pub spec fn says_range(words: [[u8]], least: Int, most: Int?) -> Bool {
+  match words {
+    [low, "to", high] => parsed_int(low) == least and most is some(n) and parsed_int(high) == n
+    ["exactly", time] => parsed_int(time) == least and most == least
+    ["at", "least", low] => parsed_int(low) == least and most is none
+    ["at", "most", high] => least == 0 and most is some(n) and parsed_int(high) == n
+    else => false
+  }
+}
+
+spec fn is_named(names: [Text], event: Event, word: [u8]) -> Bool {
+  event < names.size and names[event] == word
+}
+
+pub spec fn says_gap(words: [[u8]], names: [Text], gap: Gap) -> Bool {
+  match words {
+    ["gap" | "choose", from, "->", to, ":", ..] => is_named(names, gap.from, from)
+      and is_named(names, gap.to, to)
+      and says_range(words[5..], gap.least, gap.most)
+    ["deadline", name, ":", minute] => gap.from == start
+      and is_named(names, gap.to, name)
+      and gap.least == 0
+      and gap.most is some(most)
+      and parsed_int(minute) == most
+    else => false
+  }
+}
+
+pub spec fn says_task(words: [[u8]], names: [Text], task: Task) -> Bool {
+  words is ["observe", from, "->", to, ":", ..]
+    and is_named(names, task.from, from)
+    and is_named(names, task.to, to)
+    and says_range(words[5..], task.shortest, task.longest)
+}
+
+pub spec fn declares(words: [[u8]], names: [Text]) -> Bool {
+  match words {
+    ["start", name] => is_named(names, start, name)
+    ["event", _, ..] => every at in 1..words.size {
+      any name in names { name == words[at] }
+    }
+    else => false
+  }
+}
+
+// Returns whether each gap and task has the events and the range that are written on its line.
+pub spec fn is_as_written(procedure: Procedure) -> Bool {
+  names = procedure.names
+  (every j in 0..names.size {
+    every i in 0..j { names[i] != names[j] }
+  })
+    and (every gap in procedure.gaps {
+      procedure.statements.get(gap.line) is some(text) and says_gap(words_of(text), names, gap)
+    })
+    and every task in procedure.tasks {
+      procedure.statements.get(task.line) is some(text) and says_task(words_of(text), names, task)
+    }
+}
+
+// Returns whether each statement has become a gap, a task or some events.
+pub spec fn drops_nothing(procedure: Procedure) -> Bool {
+  every line, text in procedure.statements {
+    declares(words_of(text), procedure.names)
+      or (any gap in procedure.gaps { gap.line == line })
+      or any task in procedure.tasks { task.line == line }
+  }
+}
