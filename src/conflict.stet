@@ -13,6 +13,8 @@ pub fn isolate(procedure: Procedure, steps: [Step]) -> Conflict {
   // The culprits are the procedure's own, with no range changed.
   claim every gap in result.culprits.gaps { procedure.gaps.has(gap) }
   claim every task in result.culprits.tasks { procedure.tasks.has(task) }
+  claim result.culprits.names == procedure.names
+  claim identical(result.culprits.statements, procedure.statements)
   claim is_hopeless(procedure)
 
   // The first `needed` suspects are in every conflict among them, so they stay in front.

@@ -4,13 +4,45 @@ import ./conflict { Conflict }
 import ./procedure { Procedure }
 import ./wording { minutes }
 
+const heading = "Not controllable: these lines defeat every strategy.\n\n"
+
 pub fn render(found: Conflict) -> Text {
+  claim quotes(result, found.culprits)
+
   culprits = found.culprits
-  var text = "Not controllable: these lines defeat every strategy.\n\n"
-  for line in culprits.lines() { text.add("  line {line}: {culprits.statements[line]}\n") }
+  lines = culprits.lines()
+  var text: Text = heading
+  for at, line in lines {
+    invariant text == heading.bytes + quotation(culprits, lines[..at])
+
+    text.add("  line {line}: {culprits.statements[line]}\n")
+  }
+
   text.add("\nWhy:\n")
-  for id, step in found.steps { text.add("  {id + 1}. {describe(culprits, step)}\n") }
+  prove begins_with_lines(text, culprits, lines)
+  for id, step in found.steps {
+    invariant begins_with_lines(text, culprits, lines)
+
+    text.add("  {id + 1}. {describe(culprits, step)}\n")
+  }
+
   text
+}
+
+// Returns whether the text quotes the line of each of these gaps and tasks, and no other line.
+pub spec fn quotes(text: [u8], culprits: Procedure) -> Bool {
+  any lines: List<Int> {
+    (every line: Int { lines.has(line) == culprits.uses_line(line) })
+      and begins_with_lines(text, culprits, lines)
+  }
+}
+
+spec fn begins_with_lines(text: [u8], procedure: Procedure, lines: [Int]) -> Bool {
+  (heading.bytes + quotation(procedure, lines) + "\nWhy:\n".bytes).is_prefix_of(text)
+}
+
+spec fn quotation(procedure: Procedure, lines: [Int]) -> [u8] {
+  lines.flat_map(line => "  line {line}: {procedure.statements.get(line) else ""}\n".bytes)
 }
 
 fn describe(procedure: Procedure, step: Step) -> Text {

@@ -9,6 +9,8 @@ import ./language
 import ./plan
 import ./plan_text
 import ./procedure { Procedure }
+import ./source { drops_nothing, has_statements_of, is_as_written, lines_in }
+import ./strategy { is_hopeless }
 import ./tightening
 
 // Checks whether staff can meet a procedure's deadlines, however long its observed tasks take.
@@ -25,7 +27,38 @@ table Outcome  | exit_code: u8 {
   lost_output  | 3
 }
 
+// Whatever is printed is the answer for the procedure in the file that was read.
+claim before io.write_stdout(printed) {
+  any io.Reader.read_all(_) returned bytes {
+    any check(procedure) returned answer {
+      printed == answer.1
+        and has_statements_of(procedure, lines_in(bytes))
+        and drops_nothing(procedure)
+        and is_as_written(procedure)
+    }
+  }
+}
+
+claim never uses Stdout except [io.write_stdout, cli.read, cli.report]
+
 fn check(procedure: Procedure) -> (Outcome, Text) {
+  proved require is_as_written(procedure)
+
+  // A plan is only given once it has passed its check against this very procedure.
+  claim result.0 == :defeated or any plan_text.render(checked) returned text {
+    result.0 == :controllable and result.1 == text and identical(checked.procedure, procedure)
+  }
+
+  // The lines that are quoted are the procedure's, and what they say defeats every strategy.
+  claim result.0 == :controllable or any conflict.isolate(_, _) returned found {
+    culprits = found.culprits
+    conflict_text.quotes(result.1, culprits)
+      and identical(culprits.statements, procedure.statements)
+      and is_as_written(culprits)
+      and is_hopeless(culprits)
+      and is_hopeless(procedure)
+  }
+
   bounds = tightening.tighten(procedure) catch e {
     return (:defeated, conflict_text.render(conflict.isolate(procedure, e.steps)))
   }
@@ -41,11 +74,11 @@ fn report(outcome: Outcome, message: Str) -> u8 {
 
 fn main() -> u8 {
   options = cli.read<Options>("deadlines") catch e { return cli.report(e) }
-  source = io.reader_or_stdin(options.file.path()).read_all() catch e {
+  contents = io.reader_or_stdin(options.file.path()).read_all() catch e {
     return report(:bad_input, "{e}")
   }
 
-  procedure = language.parse(source) catch e { return report(:bad_input, "{e}") }
+  procedure = language.parse(contents) catch e { return report(:bad_input, "{e}") }
   (outcome, text) = check(procedure)
   io.write_stdout(text) catch e { return report(:lost_output, "the output is incomplete: {e}") }
   outcome.exit_code

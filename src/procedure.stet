@@ -34,8 +34,14 @@ pub fn Procedure.task_ending_at(self, event: Event) -> Task? {
   @tasks.first_where(task => task.to == event)
 }
 
+pub spec fn Procedure.uses_line(self, line: Int) -> Bool {
+  (any gap in @gaps { gap.line == line }) or any task in @tasks { task.line == line }
+}
+
 // Returns the lines that have a gap or a task, in order.
 pub fn Procedure.lines(self) -> List<Int> {
+  claim every line: Int { result.has(line) == @uses_line(line) }
+
   (@gaps.map(gap => gap.line) + @tasks.map(task => task.line)).sorted()
 }
 
