@@ -31,3 +31,19 @@ relay 100 -1 | "$PROGRAM" - > out || code=$?
 test "$code" = 1
 test "$(grep -c '^  line ' out)" = 201
 expect_line '  line 302: deadline end100: 999'
+
+# 451 events, where each flight is read near its end, and the next leaves soon after the reading.
+# The plan's check has to get through 150 waits, at the largest times allowed.
+flights() {
+  echo "start reading0"
+  for i in $(seq "$1"); do
+    echo "event release$i burst$i reading$i"
+    echo "gap reading$((i - 1)) -> release$i: 0 to 5"
+    echo "observe release$i -> burst$i: 1 to 999999999"
+    echo "gap burst$i -> reading$i: -15 to 10"
+  done
+}
+
+flights 150 | "$PROGRAM" - > out
+test "$(grep -c '^  wait for ' out)" = 150
+expect_line '  wait for burst150 or until 999999984 minutes after release150, whichever is first'
