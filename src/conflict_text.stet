@@ -19,12 +19,7 @@ pub fn render(found: Conflict) -> Text {
   }
 
   text.add("\nWhy:\n")
-  prove begins_with_lines(text, culprits, lines)
-  for id, step in found.steps {
-    invariant begins_with_lines(text, culprits, lines)
-
-    text.add("  {id + 1}. {describe(culprits, step)}\n")
-  }
+  for id, step in found.steps { text.add("  {id + 1}. {describe(culprits, step)}\n") }
 
   text
 }

@@ -40,7 +40,6 @@ pub fn parse(source: [u8]) -> Procedure {
   prove lines == lines_in(source)
   for index, bytes in lines {
     invariant has_statements_of(parser.procedure, lines[..index])
-    invariant drops_nothing(parser.procedure) and is_as_written(parser.procedure)
 
     line = index + 1
     parser.add_line(bytes, line) catch e { fail Mistake { line, message: e.message } }

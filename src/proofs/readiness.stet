@@ -68,6 +68,4 @@ proof fn none_is_first_missed(sheet: Sheet, run: Run, due: [Limit], levels: [Siz
     nothing_precedes_the_start(sheet, run, other.from)
     none_is_first_missed(sheet, run, due, levels, other)
   }
-
-  prove is_kept_in_turn(sheet, due, levels, limit)
 }

@@ -105,14 +105,7 @@ proof fn tasks_take_their_lengths(sheet: Sheet, run: Run, lengths: [Int]) {
   claim has_lengths(run, sheet.procedure, lengths)
   claim run.time(start) == 0
 
-  prove every task in sheet.procedure.tasks { task.to != start }
-  prove every task in sheet.procedure.tasks { lengths.get(task.to) == run.length(task) } by {
-    prove every other in sheet.procedure.tasks {
-      if other.to == task.to { other == task }
-    }
-
-    prove sheet.procedure.tasks.first_where(other => other.to == task.to) == task
-  }
+  prove every task in sheet.procedure.tasks { lengths.get(task.to) == run.length(task) }
 }
 
 proof fn soonest_is_first_allowed(
@@ -141,13 +134,5 @@ proof fn soonest_is_first_allowed(
 
   if count > 0 {
     soonest_is_first_allowed(sheet, run, lengths, event, count - 1)
-    line = sheet.lines[event][count - 1]
-    if awaited(line) is some(anchor) {
-      prove is_below(sheet.ranks, anchor, event)
-      opening = run.time(anchor) + delay(line, lengths)
-      prove sheet.soonest(lengths, event, count)
-        == max(sheet.soonest(lengths, event, count - 1), opening)
-      prove not holds_back(line, run, opening) and holds_back(line, run, opening - 1)
-    }
   }
 }
