@@ -2,12 +2,12 @@
 // and instructions, so it doesn't rely on the tightening, or on which instructions were left out.
 import ./following { follows, goes_as_planned, keeps_every_line, suits_every_length }
 import ./limits { Network, Reach, all_kept }
-import ./plan_limits
-import ./strategy { Run }
 import ./plan { Entry }
+import ./plan_limits
 import ./procedure { Procedure }
 import ./readiness
 import ./sheet { Sheet, can_be_followed, covers, lines_are_the_entries }
+import ./strategy { Run }
 
 pub type CheckedPlan { pub readonly procedure: read Procedure, pub readonly entries: [Entry] }
   // Every event is listed once, and each observed task is shown with the procedure's own range.
