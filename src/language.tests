@@ -86,6 +86,11 @@ test "text that can't be read is refused" {
   expect mistake_in("start s # note\revent a\r") == "line 1: lines have to end with LF or CR LF"
 }
 
+test "a deadline after a comment and a line separator isn't lost" {
+  expect mistake_after_events("observe a -> b: 5 to 9  # the flight\u{2028}deadline b: 3")
+    == "line 3: lines have to end with LF or CR LF"
+}
+
 test "a line with a mistake is refused" {
   (statement, message) = each(
     ("wait a", "expected event, observe, choose, gap or deadline"),
