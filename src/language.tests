@@ -91,6 +91,27 @@ test "a deadline after a comment and a line separator isn't lost" {
     == "line 3: lines have to end with LF or CR LF"
 }
 
+// Of Unicode's white space, all but the tab and the spaces move to a new line.
+fn begins_a_new_line(char: Char) -> Bool {
+  unicode.trim("{char}").is_empty() and char != '\t' and unicode.category(char) != :space_separator
+}
+
+test "a comment may have any character, but never runs on to a new line" {
+  set_time_limit(120s)
+  var hiding = List<Int>()
+  for code in u32(0)..=0x10ffff {
+    char = Char.of(code) else continue
+    procedure = parse("start s #{char}event a") catch _ {
+      expect (code, begins_a_new_line(char)) == (code, true)
+      continue
+    }
+
+    if begins_a_new_line(char) and procedure.names != ["s", "a"] { hiding.push(code) }
+  }
+
+  expect hiding == []
+}
+
 test "a line with a mistake is refused" {
   (statement, message) = each(
     ("wait a", "expected event, observe, choose, gap or deadline"),
