@@ -18,6 +18,6 @@
 - An empty range, or a gap from an event to itself, is a mistake in the file (exit 2) and not a conflict.
 - Only the first mistake in a file is reported. Names are compared exactly as they're typed.
 - A name can't have an invisible character, a curly quote, or a mark that doesn't follow a letter. The ʻokina (U+02BB) is a letter.
-- Lines end with LF or CR LF. A CR inside a line is refused, since a comment could hide the statements after it.
+- Lines end with LF or CR LF. Any other line break inside a line (CR, VT, FF, U+0085, U+2028 or U+2029) is refused, since a comment could hide the statements after it.
 - A plan lists events by their earliest minute, which needn't be the order on the day. It leaves out most instructions that others imply.
 - Of events that always share a minute, one leads and the others are done "as soon as" it happens. An observed one leads, or else the first that was declared.

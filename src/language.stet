@@ -28,6 +28,9 @@ type Parser {
 
 const byte_order_mark = "\u{feff}"
 
+// Besides LF, these are all that end a line in Unicode.
+const other_line_breaks: List<Text> = ["\r", "\u{b}", "\u{c}", "\u{85}", "\u{2028}", "\u{2029}"]
+
 // Fails with the first mistake.
 pub fn parse(source: [u8]) -> Procedure {
   // No line is skipped, and each gap and task is just what its line says.
@@ -57,8 +60,8 @@ fn statement_in(bytes: [u8]) -> Text {
 
   line = bytes.trim()
 
-  // In a file whose lines end with CR alone, the first comment would hide the rest.
-  if line.has('\r') {
+  // In a file whose lines end some other way, a comment would hide those after it.
+  if other_line_breaks.any(line_break => line.contains(line_break)) {
     fail BadLine { message: "lines have to end with LF or CR LF" }
   }
 
