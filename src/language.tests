@@ -63,6 +63,17 @@ test "a name has no other punctuation or symbols, no stray marks and nothing inv
     == "line 2: a name is made of letters, digits and _ - ' ."
 }
 
+test "a macron that's typed by itself doesn't make a second event" {
+  expect mistake_in("""
+    start s
+    event p\u{101}nui
+    gap s -> p\u{101}nui: at least 60
+    event pa\u{304}nui
+    deadline pa\u{304}nui: 30
+    """)
+    == "line 4: there's already an event named pa\u{304}nui"
+}
+
 test "of ASCII, a name has just what README.md lists" {
   allowed = "'-.0123456789ABCDEFGHIJKLMNOPQRSTUVWXYZ_abcdefghijklmnopqrstuvwxyz"
   for byte in u8(0)..128 { expect is_name("a{Char(byte)}") == allowed.has(byte) }
