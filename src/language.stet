@@ -2,8 +2,8 @@
 import unicode
 import ./procedure { Event, Gap, Procedure, SignedMinutes, Task, max_minutes, start }
 import ./source {
-  declares, drops_nothing, has_statements_of, is_as_written, lines_in, says_gap, says_range,
-  says_task, statement_of, words_of,
+  declares, drops_nothing, has_statements_of, is_as_written, lines_in, read_differently, says_gap,
+  says_range, says_task, statement_of, words_of,
 }
 
 // `line` is none if the mistake is in the file as a whole.
@@ -37,6 +37,8 @@ pub fn parse(source: [u8]) -> Procedure {
   claim if succeeds {
     has_statements_of(result, lines_in(source)) and drops_nothing(result) and is_as_written(result)
   }
+
+  claim if succeeds { read_differently(result.names) }
 
   var parser = Parser {}
   lines = (source.strip_prefix(byte_order_mark) else source).split('\n').list()

@@ -1,4 +1,5 @@
 // What the lines of a procedure's file say, by README.md's rules. Only claims use this.
+import unicode
 import ./procedure { Event, Gap, Procedure, Task, start }
 
 pub spec fn lines_in(source: [u8]) -> [[u8]] {
@@ -66,6 +67,13 @@ pub spec fn declares(words: [[u8]], names: [Text]) -> Bool {
       any name in names { name == words[at] }
     }
     else => false
+  }
+}
+
+// Returns whether no two names are the same word, however their accents were typed.
+pub spec fn read_differently(names: [Text]) -> Bool {
+  every j in 0..names.size {
+    every i in 0..j { unicode.nfc(names[i]) != unicode.nfc(names[j]) }
   }
 }
 
