@@ -16,7 +16,8 @@
 - An event ends at most one observed task, and can't also be the end of a `choose`. A task may begin at the end of another, but tasks can't form a circle or end at the start.
 - An observed task needs a longest time, and may take no time at all. Observed and chosen durations can't be negative.
 - An empty range, or a gap from an event to itself, is a mistake in the file (exit 2) and not a conflict.
-- Only the first mistake in a file is reported. Names are compared exactly as they're typed.
+- Only the first mistake in a file is reported.
+- A name has to be typed just as it was declared, and case matters. Two spellings that Unicode counts as the same, such as ā in one character and in two, can't name two events.
 - A name can't have an invisible character, a curly quote, or a mark that doesn't follow a letter. The ʻokina (U+02BB) is a letter.
 - Lines end with LF or CR LF. Any other line break inside a line (CR, VT, FF, U+0085, U+2028 or U+2029) is refused, since a comment could hide the statements after it.
 - A plan lists events by their earliest minute, which needn't be the order on the day. It leaves out most instructions that others imply.

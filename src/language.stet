@@ -20,11 +20,11 @@ type Range { least: SignedMinutes, most: SignedMinutes? }
 
 type Parser {
   procedure: Procedure = Procedure {},
-  events: Map<Text, Event> = Map(),
+  events: Map<Text, Event> = Map(),  // by name in NFC, which is the same however accents are typed
   chosen_at: Map<Event, Int> = Map(),  // the line of a `choose` that ends at the event
 }
-  claim every name, event in @events { @procedure.names.get(event) == name }
-  claim every event, name in @procedure.names { @events.get(name) == event }
+  claim every _, event in @events { event < @procedure.names.size }
+  claim every event, name in @procedure.names { @events.get(unicode.nfc(name)) == event }
 
 const byte_order_mark = "\u{feff}"
 
@@ -152,11 +152,12 @@ fn Parser.add_event(edit self, name: Str) {
     fail BadLine { message: "a name is made of letters, digits and _ - ' ." }
   }
 
-  if @events.has(name) {
+  key = unicode.nfc(name)
+  if @events.has(key) {
     fail BadLine { message: "there's already an event named {name}" }
   }
 
-  @events[name] = @procedure.names.size
+  @events[key] = @procedure.names.size
   @procedure.names.push(name)
 }
 
@@ -178,7 +179,13 @@ fn is_name(word: Str) -> Bool {
 }
 
 fn Parser.event(self, name: Str) -> Event {
-  @events.get(name) else fail BadLine { message: "no event named {name} is declared above" }
+  key = unicode.nfc(name)
+  event = @events.get(key) else fail BadLine { message: "no event named {name} is declared above" }
+  if @procedure.names[event] != name {
+    fail BadLine { message: "{name} is typed another way where it's declared: copy it from there" }
+  }
+
+  event
 }
 
 fn Parser.add_gap(edit self, from: Event, to: Event, range: Range, line: Int) {

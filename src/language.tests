@@ -74,6 +74,13 @@ test "a macron that's typed by itself doesn't make a second event" {
     == "line 4: there's already an event named pa\u{304}nui"
 }
 
+test "a name that's typed another way isn't said to be undeclared" {
+  (declared, used) =
+    each(("\u{101}", "a\u{304}"), ("a\u{304}", "\u{101}"), ("e\u{323}\u{302}", "e\u{302}\u{323}"))
+  expect mistake_after_events("event {declared}\ndeadline {declared}: 5\ndeadline {used}: 5")
+    == "line 5: {used} is typed another way where it's declared: copy it from there"
+}
+
 test "of ASCII, a name has just what README.md lists" {
   allowed = "'-.0123456789ABCDEFGHIJKLMNOPQRSTUVWXYZ_abcdefghijklmnopqrstuvwxyz"
   for byte in u8(0)..128 { expect is_name("a{Char(byte)}") == allowed.has(byte) }
