@@ -2,7 +2,7 @@
 // so they can't act on the length of a task that hasn't finished.
 import random
 import ./game { Move, Position, Solver, Times }
-import ./procedure { Event, Procedure }
+import ./procedure { Event, Gap, Procedure, Task }
 import ./samples
 import ./tightening
 
@@ -232,10 +232,81 @@ fn crowded_procedure(source: Str) -> Procedure {
   var procedure = Procedure { ..all, gaps: [] }
   for gap in all.gaps {
     procedure.gaps.push(gap)
-    _ = tightening.tighten(procedure) catch _ { procedure.gaps.truncate(procedure.gaps.size - 1) }
+    if not is_controllable(procedure) { procedure.gaps.truncate(procedure.gaps.size - 1) }
   }
 
   procedure
+}
+
+fn is_controllable(procedure: Procedure) -> Bool {
+  _ = tightening.tighten(procedure) catch _ { return false }
+  true
+}
+
+// These procedures are too long to play out in full, and many of their events have no deadline. So
+// a move counts as safe if what's left to do is controllable.
+test "a plan for a longer procedure forbids nothing safe" {
+  set_time_limit(120s)
+  var rng = random.new(1)
+  for seed in 0..1_000 {
+    procedure = crowded_procedure(samples.tied_source(seed))
+    sheet = printed_sheet(procedure) else panic("only gaps that leave a plan were kept")
+    ending = play_safely(procedure, edit rng)
+    for event, lines in sheet.lines {
+      time = ending.times[event] else panic("the game is over")
+      broken = lines.filter(
+        line => line.holds_back(Position { ..ending, now: time })
+          or line.is_due(Position { ..ending, now: time - 1 })
+      )
+      expect (seed, event, broken) == (seed, event, [])
+
+      // Random play would seldom wait long enough to find a window that needn't close at all.
+      latest = sheet.windows[event].1 else continue
+      later = Gap { from: start, to: event, least: latest + 1, most: none, line: 0 }
+      expect not is_controllable(Procedure { ..procedure, gaps: procedure.gaps + [later] })
+    }
+  }
+}
+
+// Plays a whole game at random, with no plan, making only safe moves.
+fn play_safely(procedure: Procedure, edit rng: random.Rng) -> Position {
+  var position = game.opening(procedure)
+  while not position.is_over() {
+    var choices = game.natures_choices(procedure, position)
+    if choices.is_empty() {
+      choices = game.staff_moves(procedure, position)
+        .map(move => position.after(move))
+        .filter(next => is_controllable(left_to_do(procedure, next)))
+    }
+
+    position = rng.choice(choices) else panic("no move is safe at {position} in {procedure}")
+  }
+
+  position
+}
+
+// What has happened is fixed, the rest can't be before now, and a running task can't have ended.
+fn left_to_do(procedure: Procedure, position: Position) -> Procedure {
+  var rest = Procedure { names: procedure.names, gaps: procedure.gaps }
+  for event in 1..procedure.names.size {
+    time = position.times[event]
+    rest.gaps.push(Gap {
+      from: start,
+      to: event,
+      least: time else position.now,
+      most: time,
+      line: 0,
+    })
+  }
+
+  for task in procedure.tasks {
+    if position.times[task.to] is not none { continue }
+    soonest_end = position.now + if position.still_running.has(task.to) { 1 } else { 0 }
+    shortest = max(task.shortest, soonest_end - (position.times[task.from] else soonest_end))
+    rest.tasks.push(Task { ..task, shortest })
+  }
+
+  rest
 }
 
 // The proofs are about a plan's entries, so this is what ties them to the text.
