@@ -1,11 +1,8 @@
 # Notes
 
 ## Open questions about the spec
-- **Can staff react within the same minute?** The spec doesn't say. We assume that they can: once they see an observed task end at minute 40, they may act at minute 40. Where a reaction takes time, the procedure has to say so with a gap.
 - **Are there clock times?** The spec speaks only of whole minutes, so every time is a count of minutes from the procedure's start. So `deadline bulletin: 0130` means minute 130, and not half past one. We could refuse a leading zero, though that wouldn't catch `1200`.
-- **Should a gap of `at most N` also put its events in order?** It means `0 to N`, so B can't come before A, and that alone can cause a conflict. The alternative is no lower limit, which today takes `gap B -> A: at least -N`.
 - **Should names that only look alike be refused?** `Vavaʻu`, `Vava'u` and `vavaʻu` can be three events, if each is declared. Refusing them would catch a slip, but would also refuse names that are meant to differ.
-- **How large can a procedure be?** We assume a few hundred events at most, and set no limit. Thousands can take minutes, and tens of thousands can use up the machine's memory (see Size in README.md). The alternative is to refuse a procedure above some size.
 
 ## Rules that must always hold
 1. If I follow a printed plan, I meet every gap and deadline, however long the observed tasks take, and its instructions never leave me stuck.
@@ -16,6 +13,9 @@
 6. A line that the checker can't understand is refused, and never skipped or guessed at.
 
 ## Other rules
+- Staff may act in the minute in which they see a task end. Where a reaction takes time, the procedure has to say so with a gap.
+- `at most N` means `0 to N`, in a gap too, so it puts the two events in order.
+- There's no limit on a procedure's size.
 - An event ends at most one observed task, and can't also be the end of a `choose`. A task may begin at the end of another, but tasks can't form a circle or end at the start.
 - An observed task needs a longest time, and may take no time at all. Observed and chosen durations can't be negative.
 - An empty range, or a gap from an event to itself, is a mistake in the file (exit 2) and not a conflict.

@@ -26,6 +26,13 @@ test "gaps add up" {
   expect bounds.at_most(s, c) is none and bounds.at_most(c, s) == 0
 }
 
+test "a gap of `at most` puts its events in order, and one of `at least` the other way doesn't" {
+  ordered = tighten(procedure_with(["gap a -> b: at most 10"]))
+  expect ordered.at_most(a, b) == 10 and ordered.at_most(b, a) == 0
+  unordered = tighten(procedure_with(["gap b -> a: at least -10"]))
+  expect unordered.at_most(a, b) == 10 and unordered.at_most(b, a) is none
+}
+
 test "a deadline has to allow for a task's longest time" {
   expect is_controllable(["observe a -> b: 5 to 9", "deadline b: 9"])
   expect not is_controllable(["observe a -> b: 5 to 9", "deadline b: 8"])
