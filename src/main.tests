@@ -91,6 +91,40 @@ test "input that can't be used exits with 2" with scenarios {
   })
 }
 
+test "a clock time isn't taken for a count of minutes" with scenarios {
+  source = """
+    start shift
+    event burst
+    observe shift -> burst: 70 to 110
+    deadline burst: 0130
+    """
+  message = "0130 has a leading zero: write a count of minutes, not a clock time"
+  with_tool(() => {
+    expect run_command("-", input: source)
+      == CommandResult { exit_code: 2, stderr: "deadlines: line 4: {message}\n" }
+  })
+}
+
+test "a name or a comment may have a leading zero, and 1200 is 1,200 minutes" with scenarios {
+  source = """
+    start 0000
+    event synop_0600 sent
+    gap 0000 -> synop_0600: exactly 360  # at 0600
+    choose synop_0600 -> sent: 0 to 1000
+    deadline sent: 1200
+    """
+  plan_lines = """
+    Controllable: keep to every line below, and every gap and deadline will be met.
+
+    0000: minute 0
+    synop_0600: do at minute 360
+    sent: do from minute 360 to 1200
+    """
+  with_tool(() => {
+    expect run_command("-", input: source) == CommandResult { stdout: "{plan_lines}\n" }
+  })
+}
+
 test "a plan that can't be delivered exits with 3" with scenarios {
   with_tool(() => {
     process = start_command("sounding.txt")
