@@ -25,12 +25,18 @@ pub spec fn has_statements_of(procedure: Procedure, lines: [[u8]]) -> Bool {
     }
 }
 
+// After any sign, a count of minutes is 0, or begins with another digit. So 0130 isn't one.
+spec fn minutes_of(word: [u8]) -> Int? {
+  digits = if word is ['+' | '-', ..] { word[1..] } else { word }
+  if digits is ['0'] | ['1'..='9', ..] { parsed_int(word) } else { none }
+}
+
 pub spec fn says_range(words: [[u8]], least: Int, most: Int?) -> Bool {
   match words {
-    [low, "to", high] => parsed_int(low) == least and most is some(n) and parsed_int(high) == n
-    ["exactly", time] => parsed_int(time) == least and most == least
-    ["at", "least", low] => parsed_int(low) == least and most is none
-    ["at", "most", high] => least == 0 and most is some(n) and parsed_int(high) == n
+    [low, "to", high] => minutes_of(low) == least and most is some(n) and minutes_of(high) == n
+    ["exactly", time] => minutes_of(time) == least and most == least
+    ["at", "least", low] => minutes_of(low) == least and most is none
+    ["at", "most", high] => least == 0 and most is some(n) and minutes_of(high) == n
     else => false
   }
 }
@@ -48,7 +54,7 @@ pub spec fn says_gap(words: [[u8]], names: [Text], gap: Gap) -> Bool {
       and is_named(names, gap.to, name)
       and gap.least == 0
       and gap.most is some(most)
-      and parsed_int(minute) == most
+      and minutes_of(minute) == most
     else => false
   }
 }
