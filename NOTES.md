@@ -1,7 +1,6 @@
 # Notes
 
 ## Open questions about the spec
-- **Are there clock times?** The spec speaks only of whole minutes, so every time is a count of minutes from the procedure's start. So `deadline bulletin: 0130` means minute 130, and not half past one. We could refuse a leading zero, though that wouldn't catch `1200`.
 - **Should names that only look alike be refused?** `Vavaʻu`, `Vava'u` and `vavaʻu` can be three events, if each is declared. Refusing them would catch a slip, but would also refuse names that are meant to differ.
 
 ## Rules that must always hold
@@ -11,6 +10,7 @@
 4. I'm only told that a procedure can't be done if the lines that I'm shown really defeat every strategy.
 5. Every window and wait is in whole minutes, and is no tighter than it has to be.
 6. A line that the checker can't understand is refused, and never skipped or guessed at.
+7. A number with a leading zero is never read as minutes.
 
 ## Other rules
 - Staff may act in the minute in which they see a task end. Where a reaction takes time, the procedure has to say so with a gap.
@@ -19,6 +19,7 @@
 - An event ends at most one observed task, and can't also be the end of a `choose`. A task may begin at the end of another, but tasks can't form a circle or end at the start.
 - An observed task needs a longest time, and may take no time at all. Observed and chosen durations can't be negative.
 - An empty range, or a gap from an event to itself, is a mistake in the file (exit 2) and not a conflict.
+- A word such as `0.5` or `0600Z` is refused because it isn't whole minutes, and not for its leading zero.
 - Only the first mistake in a file is reported.
 - A name has to be typed just as it was declared, and case matters. Two spellings that Unicode counts as the same, such as ā in one character and in two, can't name two events.
 - A name can't have an invisible character, a curly quote, or a mark that doesn't follow a letter. The ʻokina (U+02BB) is a letter.

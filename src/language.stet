@@ -257,8 +257,20 @@ fn parse_range(words: [Str]) -> Range {
 }
 
 fn parse_minutes(word: Str) -> SignedMinutes {
+  if has_leading_zero(word) {
+    fail BadLine {
+      message: "{word} has a leading zero: write a count of minutes, not a clock time",
+    }
+  }
+
   if word.to_int() is some(number) and SignedMinutes.of(number) is some(minutes) { return minutes }
   fail BadLine {
     message: "expected whole minutes, up to {max_minutes.with_commas()}, but found {word}",
   }
+}
+
+// This is false for a word that isn't a whole number, such as 0.5.
+fn has_leading_zero(word: Str) -> Bool {
+  digits = word.strip_prefix("-") else word.trim_prefix("+")
+  digits.size >= 2 and digits.starts_with("0") and digits.bytes.all(byte => byte.is_digit())
 }

@@ -155,6 +155,36 @@ test "a line with a mistake is refused" {
   expect mistake_after_events(statement) == "line 3: {message}"
 }
 
+test "a number with a leading zero is refused wherever it stands" {
+  number = each("0130", "00", "-05", "+05", "-00", "099999999999999999999")
+  statements = [
+    "observe a -> b: {number} to 200",
+    "observe a -> b: 0 to {number}",
+    "choose a -> b: at least {number}",
+    "choose a -> b: exactly {number}",
+    "gap a -> b: {number} to 10",
+    "gap a -> b: at most {number}",
+    "deadline a:{number}",
+  ]
+  for statement in statements {
+    expect mistake_after_events(statement)
+      == "line 3: {number} has a leading zero: write a count of minutes, not a clock time"
+  }
+}
+
+test "zero and other counts of minutes are read, with or without a sign" {
+  for minutes in 0..=2400 {
+    expect parse_minutes("{minutes}") == minutes and parse_minutes("+{minutes}") == minutes
+    expect parse_minutes("-{minutes}") == -minutes
+  }
+}
+
+test "a word that isn't a whole number isn't said to have a leading zero" {
+  word = each("0.5", "01.30", "0600Z", "-+05", "-")
+  expect mistake_after_events("deadline a: {word}")
+    == "line 3: expected whole minutes, up to 999,999,999, but found {word}"
+}
+
 test "an observed event has one cause, which isn't staff or itself" {
   expect mistake_after_events("observe a -> b: 1 to 2\nobserve c -> b: 1 to 2")
     == "line 4: b already ends the task on line 3"
