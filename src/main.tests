@@ -125,6 +125,47 @@ test "a name or a comment may have a leading zero, and 1200 is 1,200 minutes" wi
   })
 }
 
+test "an apostrophe for an okina doesn't make a second event" with scenarios {
+  source = """
+    start shift
+    event Vavaʻu
+    observe shift -> Vavaʻu: 10 to 40
+    event Vava'u
+    deadline Vava'u: 30
+    """
+  with_tool(() => {
+    expect run_command("-", input: source) == CommandResult {
+      exit_code: 2,
+      stderr: "deadlines: line 4: there's already an event named Vava'u\n",
+    }
+  })
+}
+
+test "names may differ in a capital or a glottal stop, and are printed as declared" with scenarios {
+  source = """
+    start shift
+    event Vavaʻu vavaʻu Vavau Ha'apai
+    gap shift -> Vavaʻu: exactly 5
+    gap shift -> vavaʻu: exactly 10
+    observe shift -> Vavau: 20 to 40
+    gap Vavau -> Ha'apai: at most 5
+    """
+  plan_lines = """
+    Controllable: keep to every line below, and every gap and deadline will be met.
+
+    shift: minute 0
+    Vavaʻu: do at minute 5
+    vavaʻu: do at minute 10
+    Vavau: expect from minute 20 to 40
+      observed, 20 to 40 minutes after shift
+    Ha'apai: do from minute 20 to 45
+      0 to 5 minutes after Vavau
+    """
+  with_tool(() => {
+    expect run_command("-", input: source) == CommandResult { stdout: "{plan_lines}\n" }
+  })
+}
+
 test "a plan that can't be delivered exits with 3" with scenarios {
   with_tool(() => {
     process = start_command("sounding.txt")
