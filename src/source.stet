@@ -76,10 +76,21 @@ pub spec fn declares(words: [[u8]], names: [Text]) -> Bool {
   }
 }
 
-// Returns whether no two names are the same word, however their accents were typed.
+spec fn is_glottal_stop(char: Char) -> Bool { char is '\u{27}' | '\u{2bb}' | '\u{2bc}' }
+
+spec fn have_same_letters(a: [Char], b: [Char]) -> Bool {
+  a.size == b.size and every at in 0..a.size {
+    a[at] == b[at] or (is_glottal_stop(a[at]) and is_glottal_stop(b[at]))
+  }
+}
+
+// Returns whether no two names are the same word, however their accents and glottal stops were
+// typed.
 pub spec fn read_differently(names: [Text]) -> Bool {
   every j in 0..names.size {
-    every i in 0..j { unicode.nfc(names[i]) != unicode.nfc(names[j]) }
+    every i in 0..j {
+      not have_same_letters(unicode.nfc(names[i]).char_list(), unicode.nfc(names[j]).char_list())
+    }
   }
 }
 
