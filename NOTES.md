@@ -1,7 +1,7 @@
 # Notes
 
 ## Open questions about the spec
-- **Should names that only look alike be refused?** `Vavaʻu`, `Vava'u` and `vavaʻu` can be three events, if each is declared. Refusing them would catch a slip, but would also refuse names that are meant to differ.
+None.
 
 ## Rules that must always hold
 1. If I follow a printed plan, I meet every gap and deadline, however long the observed tasks take, and its instructions never leave me stuck.
@@ -11,6 +11,7 @@
 5. Every window and wait is in whole minutes, and is no tighter than it has to be.
 6. A line that the checker can't understand is refused, and never skipped or guessed at.
 7. A number with a leading zero is never read as minutes.
+8. No two events have names that differ only in how their accents or glottal stops were typed.
 
 ## Other rules
 - Staff may act in the minute in which they see a task end. Where a reaction takes time, the procedure has to say so with a gap.
@@ -21,8 +22,7 @@
 - An empty range, or a gap from an event to itself, is a mistake in the file (exit 2) and not a conflict.
 - A word such as `0.5` or `0600Z` is refused because it isn't whole minutes, and not for its leading zero.
 - Only the first mistake in a file is reported.
-- A name has to be typed just as it was declared, and case matters. Two spellings that Unicode counts as the same, such as ā in one character and in two, can't name two events.
-- A name can't have an invisible character, a curly quote, or a mark that doesn't follow a letter. The ʻokina (U+02BB) is a letter.
+- A name can't have an invisible character, a curly quote, or a mark that doesn't follow a letter. A mark may follow the ʻokina (U+02BB) or ʼ (U+02BC), which are letters in Unicode, but not the apostrophe.
 - Lines end with LF or CR LF. Any other line break inside a line (CR, VT, FF, U+0085, U+2028 or U+2029) is refused, since a comment could hide the statements after it.
 - A plan lists events by their earliest minute, which needn't be the order on the day. It leaves out most instructions that others imply.
 - Of events that always share a minute, one leads and the others are done "as soon as" it happens. An observed one leads, or else the first that was declared.

@@ -20,11 +20,11 @@ type Range { least: SignedMinutes, most: SignedMinutes? }
 
 type Parser {
   procedure: Procedure = Procedure {},
-  events: Map<Text, Event> = Map(),  // by name in NFC, which is the same however accents are typed
-  chosen_at: Map<Event, Int> = Map(),  // the line of a `choose` that ends at the event
+  events: Map<List<Char>, Event> = Map(),  // by the `key_of` its name
+  chosen_at: Map<Event, Int> = Map(),      // the line of a `choose` that ends at the event
 }
   claim every _, event in @events { event < @procedure.names.size }
-  claim every event, name in @procedure.names { @events.get(unicode.nfc(name)) == event }
+  claim every event, name in @procedure.names { @events.get(key_of(name)) == event }
 
 const byte_order_mark = "\u{feff}"
 
@@ -152,13 +152,19 @@ fn Parser.add_event(edit self, name: Str) {
     fail BadLine { message: "a name is made of letters, digits and _ - ' ." }
   }
 
-  key = unicode.nfc(name)
+  key = key_of(name)
   if @events.has(key) {
     fail BadLine { message: "there's already an event named {name}" }
   }
 
   @events[key] = @procedure.names.size
   @procedure.names.push(name)
+}
+
+// A name's key is the same however its accents were typed, and whether a glottal stop was typed as
+// an apostrophe, an ʻokina or a modifier letter apostrophe.
+fn key_of(name: Str) -> List<Char> {
+  unicode.nfc(name).char_list().map(char => if char is '\u{2bb}' | '\u{2bc}' { '\'' } else { char })
 }
 
 // Many scripts need marks as well as letters, such as a vowel sign, or a macron that's typed by
@@ -179,7 +185,7 @@ fn is_name(word: Str) -> Bool {
 }
 
 fn Parser.event(self, name: Str) -> Event {
-  key = unicode.nfc(name)
+  key = key_of(name)
   event = @events.get(key) else fail BadLine { message: "no event named {name} is declared above" }
   if @procedure.names[event] != name {
     fail BadLine { message: "{name} is typed another way where it's declared: copy it from there" }

@@ -81,6 +81,58 @@ test "a name that's typed another way isn't said to be undeclared" {
     == "line 5: {used} is typed another way where it's declared: copy it from there"
 }
 
+// Returns the 18 ways to type Hāʻenaʻe.
+fn spellings() -> List<Text> {
+  stops = ["'", "\u{2bb}", "\u{2bc}"]
+  var names = List<Text>()
+  for vowel in ["\u{101}", "a\u{304}"] {
+    for first in stops {
+      for second in stops { names.push("H{vowel}{first}ena{second}e") }
+    }
+  }
+
+  names
+}
+
+test "any spelling of a name can be declared, and then no other can be declared or used" {
+  for declared in spellings() {
+    for other in spellings() {
+      duplicate = "line 2: there's already an event named {other}"
+      expect mistake_in("start {declared}\nevent {other}") == duplicate
+      expect mistake_in("start s\nevent {declared} {other}") == duplicate
+      for use in [
+        "deadline {other}: 5",
+        "gap {other} -> s: 0 to 5",
+        "observe s -> {other}: 1 to 5",
+      ] {
+        source = "start s\nevent {declared}\n{use}"
+        if other == declared {
+          expect parse(source).names == ["s", declared]
+        } else {
+          expect mistake_in(source)
+            == "line 3: {other} is typed another way where it's declared: copy it from there"
+        }
+      }
+    }
+  }
+}
+
+test "names that differ in any other way are different events" {
+  other = each(
+    "vava\u{2bb}u",
+    "Vavau",
+    "Vav\u{2bb}au",
+    "Vava\u{2bb}\u{2bb}u",
+    "Vav\u{101}\u{2bb}u",
+    "Vava\u{2b9}u",         // a prime
+    "Vava\u{2bd}u",         // a reversed comma
+    "Vava\u{a78c}u",        // a saltillo
+    "V\u{430}va\u{2bb}u",   // a Cyrillic a
+    "\u{ff36}ava\u{2bb}u",  // a full-width V
+  )
+  expect parse("start Vava\u{2bb}u\nevent {other}").names == ["Vava\u{2bb}u", other]
+}
+
 test "of ASCII, a name has just what README.md lists" {
   allowed = "'-.0123456789ABCDEFGHIJKLMNOPQRSTUVWXYZ_abcdefghijklmnopqrstuvwxyz"
   for byte in u8(0)..128 { expect is_name("a{Char(byte)}") == allowed.has(byte) }
