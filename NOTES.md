@@ -1,7 +1,7 @@
 # Notes
 
 ## Open questions about the spec
-None.
+- Does "taken alone" leave out the `observe` lines too? I took it that it does. So if a running task can't end in time for a deadline, the two lines are a conflict, and the deadline is only `Missed:` once its minute has passed. Until then staff get no plan, unless they change one of the lines.
 
 ## Rules that must always hold
 1. If I follow a printed plan, I meet every gap and deadline, however long the observed tasks take, and its instructions never leave me stuck.
@@ -12,6 +12,9 @@ None.
 6. A line that the checker can't understand is refused, and never skipped or guessed at.
 7. A number with a leading zero is never read as minutes.
 8. No two events have names that differ only in how their accents or glottal stops were typed.
+9. If I follow the answer for a log, and unfinished tasks keep to their ranges, I meet every line that wasn't reported as missed.
+10. While I keep to the first plan or a later one, and tasks keep to their ranges, asking again never brings a new note or a conflict.
+11. What the log says is fact, even if it broke the plan. Every other event happens now or later, and a running task may end at any minute that's left in its range, including this one.
 
 ## Other rules
 - Staff may act in the minute in which they see a task end. Where a reaction takes time, the procedure has to say so with a gap.
@@ -21,8 +24,11 @@ None.
 - An observed task needs a longest time, and may take no time at all. Observed and chosen durations can't be negative.
 - An empty range, or a gap from an event to itself, is a mistake in the file (exit 2) and not a conflict.
 - A word such as `0.5` or `0600Z` is refused because it isn't whole minutes, and not for its leading zero.
-- Only the first mistake in a file is reported.
+- Only the first mistake is reported, looking at the options, then the procedure, then the log. A task's end whose beginning is missing or later is reported at the end's line, and only if every line of the log could be read.
 - A name can't have an invisible character, a curly quote, or a mark that doesn't follow a letter. A mark may follow the ʻokina (U+02BB) or ʼ (U+02BC), which are letters in Unicode, but not the apostrophe.
 - Lines end with LF or CR LF. Any other line break inside a line (CR, VT, FF, U+0085, U+2028 or U+2029) is refused, since a comment could hide the statements after it.
 - A plan lists events by their earliest minute, which needn't be the order on the day. It leaves out most instructions that others imply.
 - Of events that always share a minute, one leads and the others are done "as soon as" it happens. An observed one leads, or else the first that was declared.
+- A task in its last minute is counted on to end in that minute. So an event that mustn't come before its end can be ready before the end is logged.
+- A log may have the end of a `choose` without its beginning. That line is then judged as a gap is.
+- A log's entry is quoted as a procedure's line is: without its comment, and with one space between words.
