@@ -15,7 +15,7 @@ pub Mistake is Shown {
   }
 }
 
-type BadLine { message: Text }
+pub data BadLine { message: Text }
 type Range { least: SignedMinutes, most: SignedMinutes? }
 
 type Parser {
@@ -41,8 +41,7 @@ pub fn parse(source: [u8]) -> Procedure {
   claim if succeeds { read_differently(result.names) }
 
   var parser = Parser {}
-  lines = (source.strip_prefix(byte_order_mark) else source).split('\n').list()
-  prove lines == lines_in(source)
+  lines = split_lines(source)
   for index, bytes in lines {
     invariant has_statements_of(parser.procedure, lines[..index])
 
@@ -57,7 +56,13 @@ pub fn parse(source: [u8]) -> Procedure {
   take parser.procedure
 }
 
-fn statement_in(bytes: [u8]) -> Text {
+pub fn split_lines(source: [u8]) -> List<[u8]> {
+  claim result == lines_in(source)
+
+  (source.strip_prefix(byte_order_mark) else source).split('\n').list()
+}
+
+pub fn statement_in(bytes: [u8]) -> Text {
   claim if succeeds { result == statement_of(bytes) }
 
   line = bytes.trim()
@@ -163,7 +168,7 @@ fn Parser.add_event(edit self, name: Str) {
 
 // A name's key is the same however its accents were typed, and whether a glottal stop was typed as
 // an apostrophe, an ʻokina or a modifier letter apostrophe.
-fn key_of(name: Str) -> List<Char> {
+pub fn key_of(name: Str) -> List<Char> {
   unicode.nfc(name).char_list().map(char => if char is '\u{2bb}' | '\u{2bc}' { '\'' } else { char })
 }
 
@@ -187,11 +192,14 @@ fn is_name(word: Str) -> Bool {
 fn Parser.event(self, name: Str) -> Event {
   key = key_of(name)
   event = @events.get(key) else fail BadLine { message: "no event named {name} is declared above" }
-  if @procedure.names[event] != name {
+  check_spelling(name, @procedure.names[event])
+  event
+}
+
+pub fn check_spelling(name: Str, declared: Str) {
+  if declared != name {
     fail BadLine { message: "{name} is typed another way where it's declared: copy it from there" }
   }
-
-  event
 }
 
 fn Parser.add_gap(edit self, from: Event, to: Event, range: Range, line: Int) {
@@ -262,7 +270,7 @@ fn parse_range(words: [Str]) -> Range {
   range
 }
 
-fn parse_minutes(word: Str) -> SignedMinutes {
+pub fn parse_minutes(word: Str) -> SignedMinutes {
   if has_leading_zero(word) {
     fail BadLine {
       message: "{word} has a leading zero: write a count of minutes, not a clock time",

@@ -1,0 +1,99 @@
+// Reads the log of all that has happened so far, which README.md describes.
+import ./language { BadLine }
+import ./procedure { Event, Minutes, Procedure, start }
+
+pub data Mistake { line: Int, message: Text }
+
+pub Mistake is Shown {
+  fn text(self) -> Text { "log line {@line}: {@message}" }
+}
+
+// `statement` is what's written on the line, for quoting it.
+pub data Record { minute: Minutes, line: Int, statement: Text }
+
+pub type Logbook {
+  pub readonly now: Minutes,
+  pub readonly records: Map<Event, Record> = Map(),  // in the log's order
+}
+  claim every event, record in @records { event != start and record.minute <= @now }
+
+// Returns none for an event that's still to come.
+pub fn Logbook.time(self, event: Event) -> Minutes? {
+  if event == start { 0 } else { @records.get(event)?.minute }
+}
+
+pub fn Logbook.has_happened(self, event: Event) -> Bool { @time(event) is not none }
+
+// Fails with the first line that's wrong by itself, or else the first that ends a task which hadn't
+// begun.
+pub fn parse(source: [u8], procedure: Procedure, now: Minutes) -> Logbook {
+  var events = Map<List<Char>, Event>()
+  for event, name in procedure.names { events[language.key_of(name)] = event }
+
+  var log = Logbook { now }
+  lines = language.split_lines(source)
+  for index, bytes in lines {
+    line = index + 1
+    log.add_line(bytes, line, procedure.names, events) catch e {
+      fail Mistake { line, message: e.message }
+    }
+  }
+
+  log.check_beginnings(procedure)
+  log
+}
+
+// Reads a minute of the shift, in the log or after --now.
+pub fn parse_minute(word: Str) -> Minutes {
+  Minutes.of(language.parse_minutes(word))
+    else fail BadLine { message: "minute {word} is before the start" }
+}
+
+// `events` has each event by the key of its name.
+fn Logbook.add_line(
+  edit self,
+  bytes: [u8],
+  line: Int,
+  names: [Text],
+  events: Map<List<Char>, Event>,
+) {
+  statement = language.statement_in(bytes)
+  if statement.is_empty() { return }
+  words = statement.words().list()
+  [name, "at", number] = words else fail BadLine { message: "expected `EVENT at MINUTE`" }
+  event = events.get(language.key_of(name))
+    else fail BadLine { message: "no event named {name} is declared in the procedure" }
+  language.check_spelling(name, names[event])
+  if event == start {
+    fail BadLine { message: "{name} is the start, which is always at minute 0: leave it out" }
+  }
+
+  if @records.get(event) is some(earlier) {
+    fail BadLine { message: "{name} is already listed on line {earlier.line}" }
+  }
+
+  minute = parse_minute(number)
+  if minute > @now {
+    fail BadLine { message: "minute {minute} is after now, minute {@now}" }
+  }
+
+  @records[event] = Record { minute, line, statement }
+}
+
+fn Logbook.check_beginnings(self, procedure: Procedure) {
+  for event, record in @records {
+    task = procedure.task_ending_at(event) else continue
+    (from, to) = (procedure.names[task.from], procedure.names[event])
+    began = @time(task.from) else fail Mistake {
+      line: record.line,
+      message: "{to} ends a task that begins at {from}, which isn't in the log",
+    }
+
+    if began > record.minute {
+      fail Mistake {
+        line: record.line,
+        message: "{to} ends a task that begins at {from}, which is later, at minute {began}",
+      }
+    }
+  }
+}
