@@ -1,6 +1,7 @@
 // Procedures for the tests.
 import random
 import ./language
+import ./logbook { Logbook }
 import ./procedure { Procedure }
 
 // The start is `s`, and the other events are `a` to `d`. The statements begin on line 3.
@@ -11,6 +12,10 @@ pub fn parsed(source: Str) -> Procedure {
 }
 
 pub fn procedure_with(statements: [Str]) -> Procedure { parsed(source_with(statements)) }
+
+pub fn log_of(source: Str, procedure: Procedure, now: Int) -> Logbook {
+  logbook.parse(source, procedure, now) catch e { panic("{e}") }
+}
 
 // Makes up a procedure that's small enough to play out in full, with 3 to 6 events. The ranges are
 // short, so that ties, zeros and near misses are common.

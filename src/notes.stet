@@ -1,0 +1,45 @@
+// Finds the lines of a procedure that the day has already broken.
+import ./logbook { Logbook }
+import ./procedure { Gap, Procedure, Task }
+
+pub table Kind | label: Str {
+  missed       | "Missed"
+  out_of_range | "Out of range"
+  overdue      | "Overdue"
+}
+
+pub data Note { kind: Kind, line: Int }
+
+// Returns the notes in line order.
+pub fn find(procedure: Procedure, log: Logbook) -> List<Note> {
+  of_gaps = procedure.gaps
+    .filter(gap => is_missed(gap, log))
+    .map(gap => Note { kind: :missed, line: gap.line })
+  of_tasks = procedure.tasks.filter_map(task => trouble(task, log)
+    .map(kind => Note { kind, line: task.line }))
+  (of_gaps + of_tasks).sorted_by(note => note.line)
+}
+
+// Returns whether the gap, taken alone, can no longer be met.
+pub fn is_missed(gap: Gap, log: Logbook) -> Bool {
+  from = log.time(gap.from)
+  to = log.time(gap.to)
+
+  // This is its length if the rest happens now. Waiting lengthens it only if `to` is still to come,
+  // and shortens it only if `from` is.
+  length = (to else log.now) - (from else log.now)
+  (to is not none and length < gap.least)
+    or (from is not none and gap.most is some(most) and length > most)
+}
+
+pub fn is_overdue(task: Task, log: Logbook) -> Bool {
+  log.time(task.from) is some(began)
+    and not log.has_happened(task.to)
+    and log.now > began + task.longest
+}
+
+fn trouble(task: Task, log: Logbook) -> Kind? {
+  if is_overdue(task, log) { return :overdue }
+  length = (try log.time(task.to)) - (try log.time(task.from))
+  if task.shortest <= length <= task.longest { none } else { :out_of_range }
+}
