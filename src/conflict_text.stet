@@ -15,7 +15,7 @@ pub fn render(found: Conflict) -> Text {
   for at, line in lines {
     invariant text == heading.bytes + quotation(culprits, lines[..at])
 
-    text.add("  line {line}: {culprits.statements[line]}\n")
+    text.add("  {culprits.quote(line)}\n")
   }
 
   text.add("\nWhy:\n")

@@ -1,22 +1,54 @@
 // Words a plan for the staff who follow it.
 import ./audit { CheckedPlan }
 import ./plan { Entry, Instruction }
-import ./procedure { start }
+import ./procedure { Event, Minutes, Procedure, Task, start }
+import ./summary
 import ./wording { minutes, span }
 
 pub fn render(checked: CheckedPlan) -> Text {
   names = checked.procedure.names
   var text = "Controllable: keep to every line below, and every gap and deadline will be met.\n\n"
   text.add("{names[start]}: minute 0\n")
+  text.add(listing(checked, none, task => observed(task, names)))
+  text
+}
+
+// Words the summary and the plan for a remainder. `events` has its events' places in `whole`.
+pub fn render_rest(checked: CheckedPlan, now: Minutes, whole: Procedure, events: [Event]) -> Text {
+  names = checked.procedure.names
+  var text = "Ready now: {name_list(summary.ready(checked.entries), names)}\n"
+  if summary.due_first(checked.entries) is some(due) {
+    text.add("Due by minute {now + due.latest}, or sooner if a line below says so: ")
+    text.add("{name_list(due.events, names)}\n")
+  }
+
+  text.add("\n")
+  text.add(listing(checked, now, task => {
+    written = whole.task_ending_at(events[task.to]) else panic("a remainder has no new task")
+    observed(written, whole.names)
+  }))
+
+  text
+}
+
+fn name_list(events: [Event], names: [Text]) -> Text {
+  if events.is_empty() { "nothing" } else { events.map(event => names[event]).join(", ") }
+}
+
+// `now` is none in the first plan. In a later one, it's the minute that the start stands for.
+fn listing(checked: CheckedPlan, now: Minutes?, describe_task: fn(Task) -> Text) -> Text {
+  names = checked.procedure.names
+  origin = now else 0
+  var text = ""
   for entry in checked.entries {
     match entry.timing {
       :observed(task) => {
-        text.add("{names[entry.event]}: expect {window(entry)}\n")
-        text.add("  observed, {span(task.shortest, task.longest)} after {names[task.from]}\n")
+        text.add("{names[entry.event]}: expect {window(entry, origin)}\n")
+        text.add("  {describe_task(task)}\n")
       }
       :chosen(instructions) => {
-        text.add("{names[entry.event]}: do {window(entry)}\n")
-        for instruction in instructions { text.add("  {describe(instruction, names)}\n") }
+        text.add("{names[entry.event]}: do {window(entry, origin)}\n")
+        for instruction in instructions { text.add("  {describe(instruction, names, now)}\n") }
       }
     }
   }
@@ -24,13 +56,18 @@ pub fn render(checked: CheckedPlan) -> Text {
   text
 }
 
-fn window(entry: Entry) -> Text {
-  latest = entry.latest else return "at minute {entry.earliest} or later"
-  if latest == entry.earliest { return "at minute {latest}" }
-  "from minute {entry.earliest} to {latest}"
+fn observed(task: Task, names: [Text]) -> Text {
+  "observed, {span(task.shortest, task.longest)} after {names[task.from]}"
 }
 
-fn describe(instruction: Instruction, names: [Text]) -> Text {
+fn window(entry: Entry, origin: Minutes) -> Text {
+  earliest = origin + entry.earliest
+  latest = origin + (entry.latest else return "at minute {earliest} or later")
+  if latest == earliest { return "at minute {latest}" }
+  "from minute {earliest} to {latest}"
+}
+
+fn describe(instruction: Instruction, names: [Text], now: Minutes?) -> Text {
   match instruction {
     :after(anchor, 0, none) => "not before {names[anchor]}"
     :after(anchor, 0, some(0)) => "as soon as {names[anchor]} happens"
@@ -38,6 +75,14 @@ fn describe(instruction: Instruction, names: [Text]) -> Text {
     :after(anchor, least, some(most)) => "{span(least, most)} after {names[anchor]}"
     :within(anchor, 0) => "if {names[anchor]} happens first, at once"
     :within(anchor, most) => "if {names[anchor]} happens first, at most {minutes(most)} after it"
-    :wait(task, limit) => "wait for {names[task.to]} or until {minutes(limit)} after {names[task.from]}, whichever is first"
+    :wait(task, limit) => {
+      end = if task.from == start and now is some(origin) {
+        "minute {origin + limit}"
+      } else {
+        "{minutes(limit)} after {names[task.from]}"
+      }
+
+      "wait for {names[task.to]} or until {end}, whichever is first"
+    }
   }
 }

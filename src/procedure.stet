@@ -34,6 +34,8 @@ pub fn Procedure.task_ending_at(self, event: Event) -> Task? {
   @tasks.first_where(task => task.to == event)
 }
 
+pub fn Procedure.quote(self, line: Int) -> Text { "line {line}: {@statements[line]}" }
+
 pub spec fn Procedure.uses_line(self, line: Int) -> Bool {
   (any gap in @gaps { gap.line == line }) or any task in @tasks { task.line == line }
 }

@@ -1,0 +1,71 @@
+// Says what to do next, given a procedure and the log of what has happened.
+import ./audit
+import ./conflict
+import ./logbook { Logbook }
+import ./notes
+import ./plan
+import ./plan_text
+import ./procedure { Event, Procedure }
+import ./remainder
+import ./tightening
+
+// The day is on track if no line was missed, and staff can be sure of meeting the rest.
+pub data Advice { is_on_track: Bool, text: Text }
+
+pub fn give(procedure: Procedure, log: Logbook) -> Advice {
+  found = notes.find(procedure, log)
+  var text = ""
+  for note in found {
+    text.add("{note.kind.label}: {procedure.quote(note.line)}\n")
+  }
+
+  if not found.is_empty() { text.add("\n") }
+
+  ahead = look_ahead(procedure, log)
+  text.add("Minute {log.now}: {ahead.text}")
+  Advice { is_on_track: ahead.is_on_track and not found.any(note => note.kind == :missed), text }
+}
+
+// This ignores the lines that were missed.
+fn look_ahead(procedure: Procedure, log: Logbook) -> Advice {
+  if every event in 0..procedure.names.size { log.has_happened(event) } {
+    return Advice { is_on_track: true, text: "every event has happened.\n" }
+  }
+
+  if procedure.tasks.any(task => notes.is_overdue(task, log)) {
+    return Advice { is_on_track: false, text: "nothing can be promised while a task is overdue.\n" }
+  }
+
+  plan_the_rest(procedure, log)
+}
+
+fn plan_the_rest(whole: Procedure, log: Logbook) -> Advice {
+  rest = remainder.of(whole, log)
+  bounds = tightening.tighten(rest.procedure) catch e {
+    lines = conflict.isolate(rest.procedure, e.steps).culprits.lines()
+    return Advice {
+      is_on_track: false,
+      text: describe_conflict(whole.only_lines(Set.of(lines)), log),
+    }
+  }
+
+  entries = plan.make(rest.procedure, bounds)
+  checked = audit.check(rest.procedure, entries) else panic("a plan failed its check")
+  var text = "keep to every line below, and every remaining gap and deadline will be met.\n\n"
+  text.add(plan_text.render_rest(checked, log.now, whole, rest.events))
+  Advice { is_on_track: true, text }
+}
+
+fn describe_conflict(culprits: Procedure, log: Logbook) -> Text {
+  var text = "these lines now defeat every strategy.\n\n"
+  for line in culprits.lines() { text.add("  {culprits.quote(line)}\n") }
+
+  var named = Set<Event>()
+  for gap in culprits.gaps { named.extend([gap.from, gap.to]) }
+  for task in culprits.tasks { named.extend([task.from, task.to]) }
+  for event, record in log.records {
+    if named.has(event) { text.add("  log line {record.line}: {record.statement}\n") }
+  }
+
+  text
+}
