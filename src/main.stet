@@ -1,11 +1,14 @@
-// Reads a procedure, and prints a plan for it, or the lines that defeat every strategy.
+// Reads a procedure, and prints a plan for it, or the lines that defeat every strategy. With a log
+// of what has happened, it does that for the rest of the day.
 import cli
 import io
 import system
+import ./advice
 import ./audit
 import ./conflict
 import ./conflict_text
 import ./language
+import ./logbook
 import ./plan
 import ./plan_text
 import ./procedure { Procedure }
@@ -16,13 +19,19 @@ import ./tightening
 // Checks whether staff can meet a procedure's deadlines, however long its observed tasks take.
 data Options {
   file: cli.FileOrDash,  // the procedure, or - for standard input
+  log: cli.FileOrDash?,  // all that has happened so far, or - for standard input
+  now: Text?,            // the minutes since the start
 }
+  where (log is none) == (now is none), "--log and --now go together",
+    file.text() != "-" or log?.text() != "-", "FILE and --log can't both be standard input"
 
-Options is cli.Cli { file as "FILE" }
+Options is cli.Cli { file as "FILE", log as "--log LOG", now as "--now MINUTE" }
 
 table Outcome  | exit_code: u8 {
   controllable | 0
   defeated     | 1
+  on_track     | 0
+  off_track    | 1
   bad_input    | 2
   lost_output  | 3
 }
@@ -30,8 +39,8 @@ table Outcome  | exit_code: u8 {
 // Whatever is printed is the answer for the procedure in the file that was read.
 claim before io.write_stdout(printed) {
   any io.Reader.read_all(_) returned bytes {
-    any check(procedure) returned answer {
-      printed == answer.1
+    any check(procedure) returned given {
+      printed == given.1
         and has_statements_of(procedure, lines_in(bytes))
         and drops_nothing(procedure)
         and is_as_written(procedure)
@@ -68,18 +77,32 @@ fn check(procedure: Procedure) -> (Outcome, Text) {
   (:controllable, plan_text.render(checked))
 }
 
+type BadNow { message: Text }
+
+BadNow is Shown {
+  fn text(self) -> Text { "--now: {@message}" }
+}
+
+// Fails if an input can't be read or used.
+fn answer(options: Options) -> (Outcome, Text) {
+  now = options.now.map(word => logbook.parse_minute(word)) catch e {
+    fail BadNow { message: e.message }
+  }
+
+  procedure = language.parse(io.reader_or_stdin(options.file.path()).read_all())
+  (some(file), some(minute)) = (options.log, now) else return check(procedure)
+  log = logbook.parse(io.reader_or_stdin(file.path()).read_all(), procedure, minute)
+  given = advice.give(procedure, log)
+  (if given.is_on_track { :on_track } else { :off_track }, given.text)
+}
+
 fn report(outcome: Outcome, message: Str) -> u8 {
   io.report(outcome.exit_code, "deadlines: {system.unquoted_line(message)}")
 }
 
 fn main() -> u8 {
   options = cli.read<Options>("deadlines") catch e { return cli.report(e) }
-  contents = io.reader_or_stdin(options.file.path()).read_all() catch e {
-    return report(:bad_input, "{e}")
-  }
-
-  procedure = language.parse(contents) catch e { return report(:bad_input, "{e}") }
-  (outcome, text) = check(procedure)
+  (outcome, text) = answer(options) catch e { return report(:bad_input, "{e}") }
   io.write_stdout(text) catch e { return report(:lost_output, "the output is incomplete: {e}") }
   outcome.exit_code
 }

@@ -1,5 +1,5 @@
 // These tests run the real main on a simulated machine.
-import server/scenarios { CommandResult, run_command, start_command }
+import server/scenarios { CommandResult, run_command, start_command, write_file }
 import ./samples { source_with }
 
 const sounding: [u8] = embed "../examples/sounding.txt"
@@ -183,4 +183,175 @@ test "a damaged procedure is refused or answered" (position: u16, new_byte: u8?)
   expect text.starts_with(
     if outcome == :controllable { "Controllable" } else { "Not controllable" }
   )
+}
+
+const flight = """
+    start shift
+    event release burst report
+    choose shift -> release: 30 to 60
+    observe release -> burst: 70 to 110
+    gap burst -> report: -15 to 10
+    deadline report: 150
+    """
+
+fn ask(log: Str, now: Str, source: Str = flight) -> CommandResult {
+  write_file("flight.txt", source)
+  write_file("log.txt", log)
+  run_command("flight.txt --log log.txt --now {now}")
+}
+
+test "with an empty log, the windows open now" with scenarios {
+  text = """
+    Minute 35: keep to every line below, and every remaining gap and deadline will be met.
+
+    Ready now: release, synop
+    Due by minute 55, or sooner if a line below says so: release, synop
+
+    release: do from minute 35 to 55
+    synop: do from minute 35 to 55
+    filed: do at minute 40 or later
+      at least 5 minutes after synop
+    burst: expect from minute 105 to 165
+      observed, 70 to 110 minutes after release
+    report: do from minute 105 to 150
+      if burst happens first, at most 10 minutes after it
+      wait for burst or until 95 minutes after release, whichever is first
+    """
+  with_tool(() => {
+    more = "event synop filed\ngap shift -> synop: 20 to 55\ngap synop -> filed: at least 5"
+    expect ask("", "35", "{flight}\n{more}") == CommandResult { stdout: "{text}\n" }
+  })
+}
+
+test "a wait on a running task lasts until a set minute" with scenarios {
+  text = """
+    Minute 120: keep to every line below, and every remaining gap and deadline will be met.
+
+    Ready now: nothing
+    Due by minute 150, or sooner if a line below says so: report
+
+    burst: expect from minute 120 to 150
+      observed, 70 to 110 minutes after release
+    report: do from minute 120 to 150
+      if burst happens first, at most 10 minutes after it
+      wait for burst or until minute 135, whichever is first
+    """
+  with_tool(() => {
+    expect ask("release at 40\n", "120") == CommandResult { stdout: "{text}\n" }
+  })
+}
+
+test "a late release defeats every strategy" with scenarios {
+  text = """
+    Minute 58: these lines now defeat every strategy.
+
+      line 4: observe release -> burst: 70 to 110
+      line 5: gap burst -> report: -15 to 10
+      line 6: deadline report: 150
+      log line 2: release at 58
+    """
+  with_tool(() => {
+    expect ask("# held for a squall\nrelease at 58\n", "58")
+      == CommandResult { exit_code: 1, stdout: "{text}\n" }
+  })
+}
+
+test "a log may be piped in, and a task out of range still exits with 0" with scenarios {
+  text = """
+    Out of range: line 4: observe release -> burst: 70 to 110
+
+    Minute 121: keep to every line below, and every remaining gap and deadline will be met.
+
+    Ready now: report
+    Due by minute 130, or sooner if a line below says so: report
+
+    report: do from minute 121 to 130
+    """
+  with_tool(() => {
+    write_file("flight.txt", flight)
+    expect run_command(
+      "flight.txt --log - --now 121",
+      input: "burst at 120  # early\n\nrelease at 58\n",
+    ) == CommandResult { stdout: "{text}\n" }
+  })
+}
+
+test "missed lines exit with 1, and the plan ignores them" with scenarios {
+  text = """
+    Missed: line 3: choose shift -> release: 30 to 60
+    Missed: line 6: deadline report: 150
+
+    Minute 152: keep to every line below, and every remaining gap and deadline will be met.
+
+    Ready now: report
+    Due by minute 155, or sooner if a line below says so: report
+
+    report: do from minute 152 to 155
+    """
+  with_tool(() => {
+    expect ask("release at 62\nburst at 145\n", "152")
+      == CommandResult { exit_code: 1, stdout: "{text}\n" }
+  })
+}
+
+test "nothing is promised while a task is overdue" with scenarios {
+  text = """
+    Overdue: line 4: observe release -> burst: 70 to 110
+
+    Minute 141: nothing can be promised while a task is overdue.
+    """
+  with_tool(() => {
+    expect ask("release at 30\n", "141") == CommandResult { exit_code: 1, stdout: "{text}\n" }
+  })
+}
+
+test "a finished day has no plan" with scenarios {
+  text = """
+    Minute 150: every event has happened.
+    """
+  with_tool(() => {
+    expect ask("release at 40\nreport at 135\nburst at 150\n", "150")
+      == CommandResult { stdout: "{text}\n" }
+  })
+}
+
+fn refused(message: Str) -> CommandResult {
+  CommandResult { exit_code: 2, stderr: "deadlines: {message}\n" }
+}
+
+test "a log that can't be used exits with 2" with scenarios {
+  with_tool(() => {
+    expect ask("burst at 112\n", "115")
+      == refused("log line 1: burst ends a task that begins at release, which isn't in the log")
+    expect run_command("sounding.txt --log x --now 5") == refused("\"x\": no such file or folder")
+  })
+}
+
+test "--now is a number as the procedure writes them, and isn't negative" with scenarios {
+  with_tool(() => {
+    expect ask("", "-5") == refused("--now: minute -5 is before the start")
+    expect ask("", "0130")
+      == refused("--now: 0130 has a leading zero: write a count of minutes, not a clock time")
+    for word in ["1.5", "1000000000", "noon"] {
+      expect ask("", word)
+        == refused("--now: expected whole minutes, up to 999,999,999, but found {word}")
+    }
+
+    expect ask("", "+5") == ask("", "5") and ask("", "0").exit_code == 0
+  })
+}
+
+test "the two options go together, and only one file may be standard input" with scenarios {
+  with_tool(() => {
+    from_files = ask("release at 40", "50")
+    expect run_command("- --log log.txt --now 50", input: flight) == from_files
+    for (command, message) in [
+      ("flight.txt --log log.txt", "--log and --now go together"),
+      ("flight.txt --now 50", "--log and --now go together"),
+      ("- --log - --now 50", "can't both be standard input"),
+    ] {
+      ran = run_command(command, input: flight)
+      expect ran.exit_code == 2 and ran.stdout == "" and ran.stderr.contains(message)
+    }
+  })
 }
