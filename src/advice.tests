@@ -1,4 +1,8 @@
+import random
+import ./game { Position, Solver }
+import ./procedure { Gap, start }
 import ./samples { log_of, procedure_with }
+import ./shifts
 
 const promise = "keep to every line below, and every remaining gap and deadline will be met."
 
@@ -96,4 +100,59 @@ test "a conflict quotes just the entries that its lines name, in the log's order
 test "a window may close after the largest minute that can be written" {
   expect advice_for(["observe a -> b: 1 to 999999999"], "a at 999999999", 999_999_999).text
     .contains("b: expect from minute 1000000000 to 1999999998\n")
+}
+
+// Returns the number that follows the prefix, for each line that begins with it.
+fn numbers_after(prefix: Str, text: Str) -> List<Int> {
+  text.lines().filter_map(line => (try line.strip_prefix(prefix)).cut(':').0.to_int())
+}
+
+// The game needs deadlines, and a conflict may have none. No event has to wait longer than the sum
+// of all that can hold one back, and one that no line names may as well happen now.
+fn can_meet(lines: [Int], procedure: Procedure, position: Position) -> Bool {
+  kept = procedure.only_lines(Set.of(lines))
+  horizon = kept.gaps.sum(gap => max(max(gap.least, -(gap.most else 0)), 0))
+    + kept.tasks.sum(task => task.longest)
+  var bounded = copy kept
+  for event in 1..kept.names.size {
+    most = position.now + if is_named(event, lines, procedure) { horizon } else { 0 }
+    bounded.gaps.push(Gap { from: start, to: event, least: 0, most, line: 0 })
+  }
+
+  var solver = Solver.new()
+  solver.staff_can_win(bounded, position)
+}
+
+fn is_named(event: Event, lines: [Int], procedure: Procedure) -> Bool {
+  lines.any(line => procedure.statements[line].cut(':').0.words().has(procedure.names[event]))
+}
+
+test "the game agrees on what's missed or overdue, and a conflict has no line to spare" {
+  set_time_limit(120s)
+  var rng = random.new(1), conflicts = 0
+  for seed in 0..5_000 {
+    procedure = shifts.small_procedure(seed)
+    position = shifts.any_position(procedure, edit rng)
+    log = shifts.log_at(position, procedure)
+    text = give(procedure, log).text
+    unmissed = shifts.without_missed(procedure, position).lines()
+    expect numbers_after("Missed: line ", text)
+      == procedure.lines().filter(line => not unmissed.has(line))
+    expect text.contains("is overdue") == shifts.has_overdue(procedure, position)
+    if not text.contains("defeat") { continue }
+
+    conflicts += 1
+    quoted = numbers_after("  line ", text)
+    expect quoted.all(line => unmissed.has(line))
+    expect (seed, can_meet(quoted, procedure, position)) == (seed, false)
+    for dropped in quoted {
+      expect (seed, can_meet(quoted.filter(line => line != dropped), procedure, position))
+        == (seed, true)
+    }
+
+    named = log.records.keys().filter(event => is_named(event, quoted, procedure))
+    expect numbers_after("  log line ", text) == named.map(event => log.records[event].line)
+  }
+
+  expect conflicts > 500
 }

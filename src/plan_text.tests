@@ -1,9 +1,11 @@
 // Plays the game as staff would who had nothing but the printed plan. They only see the position,
 // so they can't act on the length of a task that hasn't finished.
 import random
+import ./advice
 import ./game { Move, Position, Solver, Times }
 import ./procedure { Event, Gap, Procedure, Task }
 import ./samples
+import ./shifts
 import ./tightening
 
 type Line =
@@ -26,8 +28,10 @@ fn printed_sheet(procedure: Procedure) -> Sheet? {
 }
 
 fn read_back(checked: CheckedPlan) -> Sheet {
-  procedure = checked.procedure
-  text = render(checked)
+  read_listing(checked.procedure, render(checked).lines()[2..])
+}
+
+fn read_listing(procedure: Procedure, printed: [Str]) -> Sheet {
   size = procedure.names.size
   var sheet = Sheet {
     windows: List.filled(size, (-1, none)),
@@ -36,7 +40,7 @@ fn read_back(checked: CheckedPlan) -> Sheet {
   }
 
   var event = start
-  for line in text.lines()[2..] {
+  for line in printed {
     words = line.words().list()
     if words is ["observed,", ..] {
       sheet.tasks[event] = read_task(procedure, words[1..])
@@ -100,6 +104,9 @@ fn read_instruction(procedure: Procedure, words: [Str]) -> List<Line> {
     ["if", name, "happens", "first,", "at", "most", n, ..] => [
       :not_after(named(procedure, name), whole(n)),
     ]
+    ["wait", "for", end, "or", "until", "minute", n, ..] => [
+      :either(named(procedure, end), start, whole(n.trim_suffix(","))),
+    ]
     ["wait", "for", end, "or", "until", n, _, "after", name, ..] => [
       :either(named(procedure, end), named(procedure, name.trim_suffix(",")), whole(n)),
     ]
@@ -138,27 +145,35 @@ fn Sheet.allowed_moves(self, procedure: Procedure, position: Position) -> List<M
   })
 }
 
-// Returns every way that the game can end if staff only make these moves. They must always have
-// one, and never lose.
+// Returns every way that the game can end if staff only make these moves.
 fn endings(procedure: Procedure, moves: fn(Position) -> List<Move>) -> Set<Times> {
-  var found = Set<Times>(), seen = Set<Position>()
-  var pending: List<Position> = [game.opening(procedure)]
+  endings_among(reachable(procedure, game.opening(procedure), moves))
+}
+
+fn endings_among(positions: Set<Position>) -> Set<Times> {
+  Set.of(positions.keys().filter(position => position.is_over()).map(position => position.times))
+}
+
+// Returns every position that these moves can lead to. Staff must always have one, and never lose.
+fn reachable(
+  procedure: Procedure,
+  first: Position,
+  moves: fn(Position) -> List<Move>,
+) -> Set<Position> {
+  var seen = Set<Position>()
+  var pending: List<Position> = [first]
   while pending.pop() is some(position) {
     if seen.has(position) { continue }
     seen.add(position)
     if game.is_lost(procedure, position) { panic("lost at {position} in {procedure}") }
-    if position.is_over() {
-      found.add(position.times)
-      continue
-    }
-
+    if position.is_over() { continue }
     var next = game.natures_choices(procedure, position)
     if next.is_empty() { next = moves(position).map(move => position.after(move)) }
     if next.is_empty() { panic("stuck at {position} in {procedure}") }
     pending.append(next)
   }
 
-  found
+  seen
 }
 
 test "a plan allows just the schedules of winning strategies, and its windows are exact" {
@@ -323,14 +338,14 @@ test "the text says just what the entries do, and shows each task's whole range"
       }
 
       expect sheet.lines[entry.event] == expected
-      expect sheet.tasks[entry.event]
-        == procedure.task_ending_at(entry.event).map(task => ShownTask {
-          from: task.from,
-          shortest: task.shortest,
-          longest: task.longest,
-        })
+      expect sheet.tasks[entry.event] == task_as_written(procedure, entry.event)
     }
   }
+}
+
+fn task_as_written(procedure: Procedure, end: Event) -> ShownTask? {
+  task = try procedure.task_ending_at(end)
+  ShownTask { from: task.from, shortest: task.shortest, longest: task.longest }
 }
 
 fn meaning(instruction: Instruction) -> List<Line> {
@@ -382,4 +397,135 @@ fn damage(edit entry: Entry, procedure: Procedure, edit rng: random.Rng) {
   }
 
   entry.timing = :chosen(instructions)
+}
+
+// What staff are told when they ask with a log. There's no sheet unless they're given a plan.
+type Reply { notes: List<Text>, sheet: Sheet? }
+
+// This also checks that a plan is only about what's to come, and that its summary agrees with it.
+fn ask(procedure: Procedure, position: Position) -> Reply {
+  text = advice.give(procedure, shifts.log_at(position, procedure)).text
+  lines = text.lines()
+  heading = lines.find_where(line => line.starts_with("Minute ")) else panic("there's no answer")
+  notes = lines[..heading].map(line => "{line}")
+  if not lines[heading].contains("keep to every line") { return Reply { notes, sheet: none } }
+
+  blank = lines.find_last_where(line => line.is_empty()) else panic("there's no summary")
+  printed = lines[blank + 1..]
+  sheet = read_listing(procedure, printed)
+  order =
+    printed.filter(line => not line.starts_with(" ")).map(line => named(procedure, line.cut(':').0))
+  expect lines[heading + 2..blank].join("\n") == sheet.expected_summary(procedure, position, order)
+  for event, time in position.times { expect order.has(event) == (time is none) }
+  for event in order {
+    expect sheet.lines[event].all(line => line.is_to_come(position))
+    expect sheet.tasks[event] == task_as_written(procedure, event)
+  }
+
+  expect printed.all(
+    line => line.starts_with("  observed") or not line.contains(procedure.names[start])
+  )
+  Reply { notes, sheet }
+}
+
+fn Line.is_to_come(self, position: Position) -> Bool {
+  match self {
+    :not_before(anchor, minutes) | :not_after(anchor, minutes) => if anchor == start {
+      minutes >= position.now
+    } else {
+      position.times[anchor] is none
+    }
+    :either(_, beginning, _) =>
+      @holds_back(position) and (beginning == start or position.times[beginning] is none)
+  }
+}
+
+fn Sheet.expected_summary(self, procedure: Procedure, position: Position, order: [Event]) -> Text {
+  moves = @allowed_moves(procedure, position)
+  ready = order.filter(event => moves.has(:act(event))).map(event => procedure.names[event])
+  first = "Ready now: {if ready.is_empty() { "nothing" } else { ready.join(", ") }}"
+  chosen = order.filter(event => not game.is_observed(procedure, event))
+  minute = chosen.filter_map(event => @windows[event].1).min() else return first
+  due = chosen.filter(event => @windows[event].1 == minute).map(event => procedure.names[event])
+  "{first}\nDue by minute {minute}, or sooner if a line below says so: {due.join(", ")}"
+}
+
+test "whatever has happened, a later plan allows just the schedules of winning strategies" {
+  set_time_limit(120s)
+  var rng = random.new(1), plans = 0
+  for seed in 0..5_000 {
+    procedure = shifts.small_procedure(seed)
+    first = shifts.any_position(procedure, edit rng)
+    sheet = ask(procedure, first).sheet else continue
+    kept = shifts.without_missed(procedure, first)
+    var solver = Solver.new()
+    winning = endings_among(
+      reachable(
+        kept,
+        first,
+        position => game.staff_moves(kept, position)
+          .filter(move => solver.staff_can_win(kept, position.after(move))),
+      )
+    )
+    allowed = endings_among(reachable(kept, first, position => sheet.allowed_moves(kept, position)))
+    expect (seed, first, allowed) == (seed, first, winning)
+    for event, (earliest, latest) in sheet.windows {
+      if first.times[event] is not none { continue }
+      times = winning.filter_map(ending => ending[event])
+      expect times.min() == earliest and times.max() == latest
+    }
+
+    plans += 1
+  }
+
+  expect plans > 1_000
+}
+
+fn expect_no_news(procedure: Procedure, first: Position, reply: Reply) {
+  sheet = reply.sheet else return
+  kept = shifts.without_missed(procedure, first)
+  for position in reachable(kept, first, reached => sheet.allowed_moves(kept, reached)) {
+    again = ask(procedure, position)
+    expect (position, again.notes) == (position, reply.notes)
+    expect again.sheet is not none or position.is_over()
+  }
+}
+
+test "asking again, anywhere that a plan can lead, brings no new note and no conflict" {
+  set_time_limit(120s)
+  var rng = random.new(1)
+  for seed in 0..200 {
+    procedure = shifts.small_procedure(seed)
+    expect_no_news(procedure, game.opening(procedure), Reply {
+      notes: [],
+      sheet: printed_sheet(procedure),
+    })
+
+    later = shifts.any_position(procedure, edit rng)
+    expect_no_news(procedure, later, ask(procedure, later))
+  }
+}
+
+test "staff who ask after every move of a longer procedure may keep their plan or take the new one" {
+  set_time_limit(120s)
+  var rng = random.new(1)
+  for seed in 0..500 {
+    procedure = crowded_procedure(samples.tied_source(seed))
+    var sheet = printed_sheet(procedure) else panic("only gaps that leave a plan were kept")
+    var position = game.opening(procedure)
+    while not position.is_over() {
+      reply = ask(procedure, position)
+      expect (seed, reply.notes) == (seed, [])
+      newer = reply.sheet else panic("no plan at {position} in {procedure}")
+      if rng.chance(0.3) { sheet = newer }
+      var choices = game.natures_choices(procedure, position)
+      if choices.is_empty() {
+        choices = sheet.allowed_moves(procedure, position).map(move => position.after(move))
+      }
+
+      position = rng.choice(choices) else panic("stuck at {position} in {procedure}")
+    }
+
+    expect not game.is_lost(procedure, position) and ask(procedure, position).notes.is_empty()
+  }
 }
