@@ -47,3 +47,32 @@ flights() {
 flights 150 | "$PROGRAM" - > out
 test "$(grep -c '^  wait for ' out)" = 150
 expect_line '  wait for burst150 or until 999999984 minutes after release150, whichever is first'
+
+# The first flight has left at the largest minute, so every number in the plan is larger still.
+printf 'release1 at 999999999\n' > log
+code=0
+flights 150 | "$PROGRAM" - --log log --now 999999999 > out || code=$?
+test "$code" = 1
+expect_line 'Missed: line 3: gap reading0 -> release1: 0 to 5'
+expect_line '  wait for burst1 or until minute 1999999983, whichever is first'
+
+# Prints the log of a relay whose first $1 tasks each took their longest.
+relay_log() {
+  for i in $(seq "$1"); do
+    echo "begin$i at $((i * 10 - 9))"
+    echo "end$i at $((i * 10))"
+  done
+}
+
+relay_log 100 | "$PROGRAM" procedure --log - --now 1001 > out
+expect_line 'Ready now: begin101'
+expect_line 'begin500: do from minute 3395 to 4991'
+
+relay_log 500 | "$PROGRAM" procedure --log - --now 5000 > out
+expect_line 'Minute 5000: every event has happened.'
+
+# A minute late with 100 tasks to go, where every line after the late one is to blame
+code=0
+relay_log 400 | "$PROGRAM" procedure --log - --now 4002 > out || code=$?
+test "$code" = 1
+test "$(grep -c '^  line ' out)" = 200
