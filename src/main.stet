@@ -19,7 +19,7 @@ import ./tightening
 // Checks whether staff can meet a procedure's deadlines, however long its observed tasks take.
 data Options {
   file: cli.FileOrDash,  // the procedure, or - for standard input
-  log: cli.FileOrDash?,  // all that has happened so far, or - for standard input
+  log: cli.FileOrDash?,  // all that has happened so far
   now: Text?,            // the minutes since the start
 }
   where (log is none) == (now is none), "--log and --now go together",
