@@ -1,18 +1,31 @@
 // Says what to do next, given a procedure and the log of what has happened.
 import ./audit
 import ./conflict
+import ./day { is_safe_to_follow }
 import ./logbook { Logbook }
 import ./notes
 import ./plan
 import ./plan_text
 import ./procedure { Event, Procedure }
 import ./remainder
+import ./strategy { is_hopeless }
 import ./tightening
 
 // The day is on track if no line was missed, and staff can be sure of meeting the rest.
 pub data Advice { is_on_track: Bool, text: Text }
 
 pub fn give(procedure: Procedure, log: Logbook) -> Advice {
+  claim before plan_text.render_rest(checked, now, _, events) {
+    now == log.now and is_safe_to_follow(checked.entries, events, procedure, log)
+  }
+
+  // Staff are only told of a conflict if what's left defeats every strategy.
+  claim before describe_conflict(_, _) {
+    any remainder.of(whole, known) returned rest {
+      identical(whole, procedure) and identical(known, log) and is_hopeless(rest.procedure)
+    }
+  }
+
   found = notes.find(procedure, log)
   var text = ""
   for note in found {

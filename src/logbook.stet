@@ -1,6 +1,7 @@
 // Reads the log of all that has happened so far, which README.md describes.
 import ./language { BadLine }
 import ./procedure { Event, Minutes, Procedure, start }
+import ./source { lines_in, says_time, statement_of }
 
 pub data Mistake { line: Int, message: Text }
 
@@ -24,15 +25,32 @@ pub fn Logbook.time(self, event: Event) -> Minutes? {
 
 pub fn Logbook.has_happened(self, event: Event) -> Bool { @time(event) is not none }
 
+// Returns whether each record is what its line says, and each line that says anything has a record.
+pub spec fn Logbook.is_read_from(self, lines: [[u8]], names: [Text]) -> Bool {
+  (every event, record in @records {
+    1 <= record.line <= lines.size
+      and says_time(lines[record.line - 1], names, event, record.minute)
+  })
+    and every index, line in lines {
+      statement_of(line).is_empty() or any _, record in @records { record.line == index + 1 }
+    }
+}
+
 // Fails with the first line that's wrong by itself, or else the first that ends a task which hadn't
 // begun.
 pub fn parse(source: [u8], procedure: Procedure, now: Minutes) -> Logbook {
+  claim if succeeds {
+    result.now == now and result.is_read_from(lines_in(source), procedure.names)
+  }
+
   var events = Map<List<Char>, Event>()
   for event, name in procedure.names { events[language.key_of(name)] = event }
 
   var log = Logbook { now }
   lines = language.split_lines(source)
   for index, bytes in lines {
+    invariant log.now == now and log.is_read_from(lines[..index], procedure.names)
+
     line = index + 1
     log.add_line(bytes, line, procedure.names, events) catch e {
       fail Mistake { line, message: e.message }

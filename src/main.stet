@@ -36,19 +36,35 @@ table Outcome  | exit_code: u8 {
   lost_output  | 3
 }
 
-// Whatever is printed is the answer for the procedure in the file that was read.
+// Whatever is printed is the answer for the procedure in the file that was read, and for the log if
+// there is one.
 claim before io.write_stdout(printed) {
-  any io.Reader.read_all(_) returned bytes {
-    any check(procedure) returned given {
-      printed == given.1
-        and has_statements_of(procedure, lines_in(bytes))
-        and drops_nothing(procedure)
-        and is_as_written(procedure)
+  any answer(options) returned _ {
+    any io.Reader.read_all(_) returned bytes {
+      if options.log is none {
+        any check(procedure) returned given {
+          printed == given.1 and is_read_from(procedure, bytes)
+        }
+      } else {
+        any advice.give(procedure, log) returned given {
+          printed == given.text
+            and is_read_from(procedure, bytes)
+            and any io.Reader.read_all(_) returned logged {
+              log.is_read_from(lines_in(logged), procedure.names)
+            }
+        }
+      }
     }
   }
 }
 
 claim never uses Stdout except [io.write_stdout, cli.read, cli.report]
+
+spec fn is_read_from(procedure: Procedure, bytes: [u8]) -> Bool {
+  has_statements_of(procedure, lines_in(bytes))
+    and drops_nothing(procedure)
+    and is_as_written(procedure)
+}
 
 fn check(procedure: Procedure) -> (Outcome, Text) {
   proved require is_as_written(procedure)

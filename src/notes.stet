@@ -1,6 +1,9 @@
 // Finds the lines of a procedure that the day has already broken.
+import ./day { agrees_with_log, breaks_line, can_be_met, is_met_at }
 import ./logbook { Logbook }
 import ./procedure { Gap, Procedure, Task }
+import ./source { is_as_written }
+import ./strategy { Run }
 
 pub table Kind | label: Str {
   missed       | "Missed"
@@ -12,6 +15,18 @@ pub data Note { kind: Kind, line: Int }
 
 // Returns the notes in line order.
 pub fn find(procedure: Procedure, log: Logbook) -> List<Note> {
+  claim every line: Int {
+    (any note in result { note.kind == :missed and note.line == line })
+      == any gap in procedure.gaps { gap.line == line and is_missed(gap, log) }
+  }
+
+  // There's no false alarm: a noted line is broken however the day goes on.
+  claim every run: Run {
+    if is_as_written(procedure) and agrees_with_log(run, procedure, log) {
+      every note in result { breaks_line(run, procedure, note.line) }
+    }
+  }
+
   of_gaps = procedure.gaps
     .filter(gap => is_missed(gap, log))
     .map(gap => Note { kind: :missed, line: gap.line })
@@ -22,12 +37,25 @@ pub fn find(procedure: Procedure, log: Logbook) -> List<Note> {
 
 // Returns whether the gap, taken alone, can no longer be met.
 pub fn is_missed(gap: Gap, log: Logbook) -> Bool {
+  claim if result { not can_be_met(gap, log) }
+
+  // A file can't have an empty range.
+  claim result or can_be_met(gap, log) or (gap.most is some(most) and most < gap.least)
+
   from = log.time(gap.from)
   to = log.time(gap.to)
 
   // This is its length if the rest happens now. Waiting lengthens it only if `to` is still to come,
   // and shortens it only if `from` is.
   length = (to else log.now) - (from else log.now)
+  spec soonest_from = if from is some(time) {
+    time
+  } else {
+    max(log.now, (to else log.now) - (gap.most else gap.least))
+  }
+
+  spec soonest_to = if to is some(time) { time } else { max(log.now, soonest_from + gap.least) }
+  prove if is_met_at(gap, soonest_from, soonest_to, log) { can_be_met(gap, log) }
   (to is not none and length < gap.least)
     or (from is not none and gap.most is some(most) and length > most)
 }

@@ -1,8 +1,11 @@
 // What's left of a procedure, given the log. It's a procedure too, whose start is this minute, so
 // it's planned and checked like any other, and nothing in it can come before now.
+import ./day { agrees_with_log, from_now, meets_all_but_missed, unfinished_are_in_range }
+import ./following { is_possible }
 import ./logbook { Logbook }
 import ./notes { is_missed, is_overdue }
 import ./procedure { Event, Gap, Minutes, Procedure, Task, start }
+import ./strategy { Run }
 
 pub data Remainder {
   // It has only the events still to come. Its gaps and tasks keep their lines, and those that were
@@ -15,13 +18,23 @@ pub data Remainder {
 pub fn of(whole: Procedure, log: Logbook) -> Remainder {
   require not whole.tasks.any(task => is_overdue(task, log))
 
-  var events: List<Event> = [start], ids = Map<Event, Event>()
-  for event in 0..whole.names.size {
-    if log.has_happened(event) { continue }
-    ids[event] = events.size
-    events.push(event)
+  // No range is narrowed: its tasks may end at just the minutes that the unfinished ones still may.
+  claim every run: Run {
+    if agrees_with_log(run, whole, log) {
+      is_possible(from_now(run, result.events, log.now), result.procedure)
+        == unfinished_are_in_range(run, whole, log)
+    }
   }
 
+  // It asks for no more and no less than the lines that weren't missed.
+  claim every run: Run {
+    if agrees_with_log(run, whole, log) and unfinished_are_in_range(run, whole, log) {
+      from_now(run, result.events, log.now).succeeds_at(result.procedure)
+        == meets_all_but_missed(run, whole, log)
+    }
+  }
+
+  (events, ids) = renumber(whole, log)
   procedure = Procedure {
     names: events.map(event => whole.names[event]),
     gaps: whole.gaps.filter_map(gap => rest_of_gap(gap, log, ids)),
@@ -32,8 +45,48 @@ pub fn of(whole: Procedure, log: Logbook) -> Remainder {
   Remainder { procedure, events }
 }
 
+// Returns whether `later` is the rest of the run, with its events renumbered and counted from now.
+spec fn continues(run: Run, later: Run, log: Logbook, ids: Map<Event, Event>) -> Bool {
+  run.time(start) == 0
+    and later.time(start) == 0
+    and (every event, record in log.records { run.time(event) == record.minute })
+    and every event, id in ids {
+      later.time(id) == run.time(event) - log.now and later.time(id) >= 0
+    }
+}
+
+// Returns the start and the events still to come, and where each of those is in that list.
+fn renumber(whole: Procedure, log: Logbook) -> (List<Event>, Map<Event, Event>) {
+  claim every run: Run {
+    if agrees_with_log(run, whole, log) {
+      later = from_now(run, result.0, log.now)
+      continues(run, later, log, result.1) and every id in 0..result.0.size { later.time(id) >= 0 }
+    }
+  }
+
+  var events: List<Event> = [start], ids = Map<Event, Event>()
+  for event in 0..whole.names.size {
+    invariant events.size > 0 and events[0] == start
+    invariant every id in 1..events.size { events[id] < event and not log.has_happened(events[id]) }
+    invariant every known, id in ids { 0 < id < events.size and events[id] == known }
+
+    if log.has_happened(event) { continue }
+    ids[event] = events.size
+    events.push(event)
+  }
+
+  (events, ids)
+}
+
 // Returns none for a gap that's already met or missed.
 fn rest_of_gap(gap: Gap, log: Logbook, ids: Map<Event, Event>) -> Gap? {
+  claim every run: Run, later: Run {
+    if continues(run, later, log, ids) {
+      (if result is some(rest) { later.meets(rest) } else { true })
+        == (is_missed(gap, log) or run.meets(gap))
+    }
+  }
+
   if is_missed(gap, log) { return none }
   match (log.time(gap.from), log.time(gap.to)) {
     (none, none) => Gap { ..gap, from: ids[gap.from], to: ids[gap.to] }
@@ -57,6 +110,14 @@ fn rest_of_gap(gap: Gap, log: Logbook, ids: Map<Event, Event>) -> Gap? {
 
 // Returns none for a task that has ended. A running one keeps all that's left of its range.
 fn rest_of_task(task: Task, log: Logbook, ids: Map<Event, Event>) -> Task? {
+  claim (result is none) == log.has_happened(task.to)
+  claim every run: Run, later: Run {
+    if continues(run, later, log, ids) and result is some(rest) {
+      (rest.shortest <= later.length(rest) <= rest.longest)
+        == (task.shortest <= run.length(task) <= task.longest)
+    }
+  }
+
   if log.has_happened(task.to) { return none }
   began = log.time(task.from) else return Task { ..task, from: ids[task.from], to: ids[task.to] }
   Task {

@@ -1,4 +1,4 @@
-// What the lines of a procedure's file say, by README.md's rules. Only claims use this.
+// What the lines of a procedure or a log say, by README.md's rules. Only claims use this.
 import unicode
 import ./procedure { Event, Gap, Procedure, Task, start }
 
@@ -64,6 +64,13 @@ pub spec fn says_task(words: [[u8]], names: [Text], task: Task) -> Bool {
     and is_named(names, task.from, from)
     and is_named(names, task.to, to)
     and says_range(words[5..], task.shortest, task.longest)
+}
+
+// Returns whether a line of the log puts this event at this minute.
+pub spec fn says_time(line: [u8], names: [Text], event: Event, minute: Int) -> Bool {
+  statement_of(line).word_list() is [name, "at", number]
+    and is_named(names, event, name)
+    and minutes_of(number) == minute
 }
 
 pub spec fn declares(words: [[u8]], names: [Text]) -> Bool {
