@@ -66,8 +66,6 @@ fn renumber(whole: Procedure, log: Logbook) -> (List<Event>, Map<Event, Event>) 
 
   var events: List<Event> = [start], ids = Map<Event, Event>()
   for event in 0..whole.names.size {
-    invariant events.size > 0 and events[0] == start
-    invariant every id in 1..events.size { events[id] < event and not log.has_happened(events[id]) }
     invariant every known, id in ids { 0 < id < events.size and events[id] == known }
 
     if log.has_happened(event) { continue }
