@@ -45,9 +45,7 @@ pub fn is_missed(gap: Gap, log: Logbook) -> Bool {
   from = log.time(gap.from)
   to = log.time(gap.to)
 
-  // This is its length if the rest happens now. Waiting lengthens it only if `to` is still to come,
-  // and shortens it only if `from` is.
-  length = (to else log.now) - (from else log.now)
+  // If it can be met at all, it's met at these two minutes.
   spec soonest_from = if from is some(time) {
     time
   } else {
@@ -56,6 +54,10 @@ pub fn is_missed(gap: Gap, log: Logbook) -> Bool {
 
   spec soonest_to = if to is some(time) { time } else { max(log.now, soonest_from + gap.least) }
   prove if is_met_at(gap, soonest_from, soonest_to, log) { can_be_met(gap, log) }
+
+  // This is its length if the rest happens now. Waiting lengthens it only if `to` is still to come,
+  // and shortens it only if `from` is.
+  length = (to else log.now) - (from else log.now)
   (to is not none and length < gap.least)
     or (from is not none and gap.most is some(most) and length > most)
 }
