@@ -1,10 +1,10 @@
 # Notes
 
 ## Open questions about the spec
-- Does "taken alone" leave out the `observe` lines too? I took it that it does. So if a running task can't end in time for a deadline, the two lines are a conflict, and the deadline is only `Missed:` once its minute has passed. Until then staff get no plan, unless they change one of the lines.
+- What should waiving an `observe` line do while its task is unfinished? The ticket treats the line as blank, which leaves staff to time the task's end, as in `burst: do from minute 30 to 165`. That narrows an observed range to make a plan pass, against SPEC.md and rule 3. So I refuse the waiver (exit 2) if the plan would put any limit or instruction on that end. Otherwise the answer is the ticket's, even though it lists the end as `do at minute 141 or later`, and as ready. Should such an end be worded as `expect`?
 
 ## Rules that must always hold
-1. If I follow a printed plan, I meet every gap and deadline, however long the observed tasks take, and its instructions never leave me stuck.
+1. If I follow a printed plan, I meet every gap and deadline that I didn't waive, however long the observed tasks take, and its instructions never leave me stuck.
 2. No instruction depends on the length of a task that hasn't finished.
 3. The range of an observed task is never narrowed to make a plan pass.
 4. I'm only told that a procedure can't be done if the lines that I'm shown really defeat every strategy.
@@ -12,9 +12,10 @@
 6. A line that the checker can't understand is refused, and never skipped or guessed at.
 7. A number with a leading zero is never read as minutes.
 8. No two events have names that differ only in how their accents or glottal stops were typed.
-9. If I follow the answer for a log, and unfinished tasks keep to their ranges, I meet every line that wasn't reported as missed.
-10. While I keep to the first plan or a later one, and tasks keep to their ranges, asking again never brings a new note or a conflict.
+9. If I follow the answer for a log, and unfinished tasks keep to their ranges, I meet every line that wasn't waived or reported as missed.
+10. While I keep to the first plan or a later one, and tasks keep to their ranges, asking again with the same waivers never brings a new note or a conflict.
 11. What the log says is fact, even if it broke the plan. Every other event happens now or later, and a running task may end at any minute that's left in its range, including this one.
+12. No line is ever set aside without a note that says so.
 
 ## Other rules
 - Staff may act in the minute in which they see a task end. Where a reaction takes time, the procedure has to say so with a gap.
@@ -24,7 +25,7 @@
 - An observed task needs a longest time, and may take no time at all. Observed and chosen durations can't be negative.
 - An empty range, or a gap from an event to itself, is a mistake in the file (exit 2) and not a conflict.
 - A word such as `0.5` or `0600Z` is refused because it isn't whole minutes, and not for its leading zero.
-- Only the first mistake is reported, looking at the options, then the procedure, then the log. A task's end whose beginning is missing or later is reported at the end's line, and only if every line of the log could be read.
+- Only the first mistake is reported, looking at the options, then the procedure, then the lines that `--waive` names, then the log. A task's end whose beginning is missing or later is reported at the end's line, and only if every line of the log could be read.
 - A name can't have an invisible character, a curly quote, or a mark that doesn't follow a letter. A mark may follow the ʻokina (U+02BB) or ʼ (U+02BC), which are letters in Unicode, but not the apostrophe.
 - Lines end with LF or CR LF. Any other line break inside a line (CR, VT, FF, U+0085, U+2028 or U+2029) is refused, since a comment could hide the statements after it.
 - A plan lists events by their earliest minute, which needn't be the order on the day. It leaves out most instructions that others imply.
@@ -32,3 +33,6 @@
 - A task in its last minute is counted on to end in that minute. So an event that mustn't come before its end can be ready before the end is logged.
 - A log may have the end of a `choose` without its beginning. That line is then judged as a gap is.
 - A log's entry is quoted as a procedure's line is: without its comment, and with one space between words.
+- "Taken alone" means with no other line to keep to, not even an `observe`. A deadline that's only at risk isn't `Missed:`, and it's for staff to decide whether to waive it.
+- A waived line's number is written as a conflict quotes it, so `06` and `+6` are refused.
+- The log is checked against the lines that aren't waived. So it may have the end of a waived task without its beginning.
