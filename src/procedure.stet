@@ -22,11 +22,15 @@ pub data Gap { from: Event, to: Event, least: SignedMinutes, most: SignedMinutes
 pub data Task { from: Event, to: Event, shortest: Minutes, longest: Minutes, line: Int }
   where shortest <= longest
 
+// A line that staff have set aside. `task_end` is the event that it observed, if it was a task's.
+pub data Waiver { line: Int, task_end: Event? }
+
 pub data Procedure {
   names: List<Text> = [],
   gaps: List<Gap> = [],
   tasks: List<Task> = [],
   statements: Map<Int, Text> = Map(),  // what's written on each line, for quoting it
+  waivers: List<Waiver> = [],          // in line order
 }
 
 // Returns none for an event that staff control.
