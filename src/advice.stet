@@ -27,13 +27,7 @@ pub fn give(procedure: Procedure, log: Logbook) -> Advice {
   }
 
   found = notes.find(procedure, log)
-  var text = ""
-  for note in found {
-    text.add("{note.kind.label}: {procedure.quote(note.line)}\n")
-  }
-
-  if not found.is_empty() { text.add("\n") }
-
+  var text = notes.render(found, procedure)
   ahead = look_ahead(procedure, log)
   text.add("Minute {log.now}: {ahead.text}")
   Advice { is_on_track: ahead.is_on_track and not found.any(note => note.kind == :missed), text }

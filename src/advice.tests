@@ -3,6 +3,7 @@ import ./game { Position, Solver }
 import ./procedure { Gap, start }
 import ./samples { log_of, procedure_with }
 import ./shifts
+import ./waiver
 
 const promise = "keep to every line below, and every remaining gap and deadline will be met."
 
@@ -19,6 +20,14 @@ test "a finished day is on track if no line was missed, even with a task out of 
     == Advice { is_on_track: true, text: "{note}{ending}" }
   expect advice_for(statements, "a at 1\nb at 2\nc at 3\nd at 5", 9)
     == Advice { is_on_track: false, text: "{note}Missed: line 4: deadline d: 4\n{ending}" }
+}
+
+test "a waived line that's already broken doesn't put the day off track" {
+  procedure = waiver.apply(procedure_with(["deadline d: 4"]), [3])
+  expect give(procedure, log_of("a at 1\nb at 2\nc at 3\nd at 5", procedure, 9)) == Advice {
+    is_on_track: true,
+    text: "Waived: line 3: deadline d: 4\n\nMinute 9: every event has happened.\n",
+  }
 }
 
 test "an overdue task comes before a conflict, and a wider range gives an answer again" {

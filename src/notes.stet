@@ -1,4 +1,4 @@
-// Finds the lines of a procedure that the day has already broken.
+// Finds the lines of a procedure that staff have waived, or that the day has already broken.
 import ./day { agrees_with_log, breaks_line, can_be_met, is_met_at }
 import ./logbook { Logbook }
 import ./procedure { Gap, Procedure, Task }
@@ -9,6 +9,7 @@ pub table Kind | label: Str {
   missed       | "Missed"
   out_of_range | "Out of range"
   overdue      | "Overdue"
+  waived       | "Waived"
 }
 
 pub data Note { kind: Kind, line: Int }
@@ -20,10 +21,16 @@ pub fn find(procedure: Procedure, log: Logbook) -> List<Note> {
       == any gap in procedure.gaps { gap.line == line and is_missed(gap, log) }
   }
 
-  // There's no false alarm: a noted line is broken however the day goes on.
+  // There's no false alarm: unless it's waived, a noted line is broken however the day goes on.
   claim every run: Run {
     if is_as_written(procedure) and agrees_with_log(run, procedure, log) {
-      every note in result { breaks_line(run, procedure, note.line) }
+      every note in result {
+        if note.kind == :waived {
+          procedure.waives(note.line)
+        } else {
+          breaks_line(run, procedure, note.line)
+        }
+      }
     }
   }
 
@@ -32,7 +39,24 @@ pub fn find(procedure: Procedure, log: Logbook) -> List<Note> {
     .map(gap => Note { kind: :missed, line: gap.line })
   of_tasks = procedure.tasks.filter_map(task => trouble(task, log)
     .map(kind => Note { kind, line: task.line }))
-  (of_gaps + of_tasks).sorted_by(note => note.line)
+  (of_gaps + of_tasks + of_waivers(procedure)).sorted_by(note => note.line)
+}
+
+// These are the only notes that there can be without a log.
+pub fn of_waivers(procedure: Procedure) -> List<Note> {
+  procedure.waivers.map(waiver => Note { kind: :waived, line: waiver.line })
+}
+
+// Words the notes that come before an answer.
+pub fn render(found: [Note], procedure: Procedure) -> Text {
+  var text = ""
+  for note in found {
+    text.add("{note.kind.label}: {procedure.quote(note.line)}\n")
+  }
+
+  if not found.is_empty() { text.add("\n") }
+
+  text
 }
 
 // Returns whether the gap, taken alone, can no longer be met.

@@ -1,4 +1,5 @@
 import ./samples { log_of, procedure_with }
+import ./waiver
 
 fn notes_for(statements: [Str], log: Str, now: Int) -> List<Note> {
   procedure = procedure_with(statements)
@@ -61,4 +62,20 @@ test "notes of every kind are in line order" {
     Note { kind: :out_of_range, line: 5 },
     Note { kind: :missed, line: 6 },
   ]
+}
+
+test "a waived line gets one note, among the others, however it was broken" {
+  statements = ["observe s -> a: 1 to 2", "deadline a: 5", "observe s -> b: 1 to 2"]
+  line = each(3, 4, 5)
+  procedure = waiver.apply(procedure_with(statements), [line])
+  expect find(procedure, log_of("b at 0", procedure, 6))
+    == notes_for(statements, "b at 0", 6)
+      .map(note => if note.line == line { Note { kind: :waived, line } } else { note })
+}
+
+test "notes quote their lines, with a blank line after the last" {
+  procedure = waiver.apply(procedure_with(["deadline  a: 5  # soon", "deadline b: 6"]), [4, 3])
+  expect render(of_waivers(procedure), procedure)
+    == "Waived: line 3: deadline a: 5\nWaived: line 4: deadline b: 6\n\n"
+  expect render([], procedure) == ""
 }

@@ -7,7 +7,8 @@ import ./wording { minutes, span }
 
 pub fn render(checked: CheckedPlan) -> Text {
   names = checked.procedure.names
-  var text = "Controllable: keep to every line below, and every gap and deadline will be met.\n\n"
+  every_gap = if checked.procedure.waivers.is_empty() { "every gap" } else { "every other gap" }
+  var text = "Controllable: keep to every line below, and {every_gap} and deadline will be met.\n\n"
   text.add("{names[start]}: minute 0\n")
   text.add(listing(checked, none, task => observed(task, names)))
   text

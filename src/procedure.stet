@@ -44,6 +44,10 @@ pub spec fn Procedure.uses_line(self, line: Int) -> Bool {
   (any gap in @gaps { gap.line == line }) or any task in @tasks { task.line == line }
 }
 
+pub spec fn Procedure.waives(self, line: Int) -> Bool {
+  any waiver in @waivers { waiver.line == line }
+}
+
 // Returns the lines that have a gap or a task, in order.
 pub fn Procedure.lines(self) -> List<Int> {
   claim every line: Int { result.has(line) == @uses_line(line) }
