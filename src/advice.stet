@@ -10,10 +10,12 @@ import ./procedure { Event, Procedure }
 import ./remainder
 import ./strategy { is_hopeless }
 import ./tightening
+import ./waiver
 
 // The day is on track if no line was missed, and staff can be sure of meeting the rest.
 pub data Advice { is_on_track: Bool, text: Text }
 
+// Fails if the plan would rest on when a waived task ends.
 pub fn give(procedure: Procedure, log: Logbook) -> Advice {
   claim before plan_text.render_rest(checked, now, _, events) {
     now == log.now and is_safe_to_follow(checked.entries, events, procedure, log)
@@ -58,6 +60,7 @@ fn plan_the_rest(whole: Procedure, log: Logbook) -> Advice {
 
   entries = plan.make(rest.procedure, bounds)
   checked = audit.check(rest.procedure, entries) else panic("a plan failed its check")
+  waiver.check_plan(entries, rest.procedure)
   var text = "keep to every line below, and every remaining gap and deadline will be met.\n\n"
   text.add(plan_text.render_rest(checked, log.now, whole, rest.events))
   Advice { is_on_track: true, text }

@@ -7,8 +7,8 @@ import ./waiver
 
 const promise = "keep to every line below, and every remaining gap and deadline will be met."
 
-fn advice_for(statements: [Str], log: Str, now: Int) -> Advice {
-  procedure = procedure_with(statements)
+fn advice_for(statements: [Str], log: Str, now: Int, waived: [Int] = []) -> Advice {
+  procedure = waiver.apply(procedure_with(statements), waived)
   give(procedure, log_of(log, procedure, now))
 }
 
@@ -23,10 +23,38 @@ test "a finished day is on track if no line was missed, even with a task out of 
 }
 
 test "a waived line that's already broken doesn't put the day off track" {
-  procedure = waiver.apply(procedure_with(["deadline d: 4"]), [3])
-  expect give(procedure, log_of("a at 1\nb at 2\nc at 3\nd at 5", procedure, 9)) == Advice {
+  expect advice_for(["deadline d: 4"], "a at 1\nb at 2\nc at 3\nd at 5", 9, [3]) == Advice {
     is_on_track: true,
     text: "Waived: line 3: deadline d: 4\n\nMinute 9: every event has happened.\n",
+  }
+}
+
+test "a waiver never has staff time the end of a task" {
+  limit = each(
+    "deadline c: 8",
+    "gap s -> c: at least 7",
+    "gap c -> d: -2 to 2",
+    "gap d -> c: at least 0",
+    "observe c -> d: 1 to 2\ndeadline d: 30",
+  )
+  expect advice_for(["observe a -> c: 5 to 9", limit], each("", "a at 0"), 1, [
+    3,
+  ]) fails waiver.Refusal {
+    message: "line 3 is a task that hasn't ended, and a plan without it would have staff time c, "
+      + "which they can only observe",
+  }
+}
+
+test "a task may be waived if it has ended, or if the plan holds whenever it ends" {
+  statements = ["observe a -> b: 5 to 9", "gap b -> c: 0 to 2", "deadline c: 11"]
+  ended = advice_for(statements, "a at 0\nb at 10", 10, [3])
+  expect ended.is_on_track and ended.text.contains("c: do from minute 10 to 11\n")
+
+  // The deadline no longer limits the overdue task once it's waived too, or missed.
+  for (now, waived) in [(10, [3, 5]), (12, [3, 3])] {
+    text = advice_for(statements, "a at 0", now, waived).text
+    expect text.contains("b: do at minute {now} or later\n")
+    expect text.contains("c: do at minute {now} or later\n  0 to 2 minutes after b\n")
   }
 }
 

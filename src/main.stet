@@ -15,6 +15,7 @@ import ./procedure { Procedure }
 import ./source { drops_nothing, has_statements_of, is_as_written, lines_in }
 import ./strategy { is_hopeless }
 import ./tightening
+import ./waiver
 
 // Checks whether staff can meet a procedure's deadlines, however long its observed tasks take.
 data Options {
@@ -66,16 +67,17 @@ spec fn is_read_from(procedure: Procedure, bytes: [u8]) -> Bool {
     and is_as_written(procedure)
 }
 
+// Fails if the plan would rest on when a waived task ends.
 fn check(procedure: Procedure) -> (Outcome, Text) {
   proved require is_as_written(procedure)
 
   // A plan is only given once it has passed its check against this very procedure.
-  claim result.0 == :defeated or any plan_text.render(checked) returned text {
+  claim fails or result.0 == :defeated or any plan_text.render(checked) returned text {
     result.0 == :controllable and result.1 == text and identical(checked.procedure, procedure)
   }
 
   // The lines that are quoted are the procedure's, and what they say defeats every strategy.
-  claim result.0 == :controllable or any conflict.isolate(_, _) returned found {
+  claim fails or result.0 == :controllable or any conflict.isolate(_, _) returned found {
     culprits = found.culprits
     conflict_text.quotes(result.1, culprits)
       and identical(culprits.statements, procedure.statements)
@@ -90,6 +92,7 @@ fn check(procedure: Procedure) -> (Outcome, Text) {
 
   entries = plan.make(procedure, bounds)
   checked = audit.check(procedure, entries) else panic("a plan failed its check")
+  waiver.check_plan(entries, procedure)
   (:controllable, plan_text.render(checked))
 }
 

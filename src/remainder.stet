@@ -4,7 +4,7 @@ import ./day { agrees_with_log, from_now, meets_all_but_missed, unfinished_are_i
 import ./following { is_possible }
 import ./logbook { Logbook }
 import ./notes { is_missed, is_overdue }
-import ./procedure { Event, Gap, Minutes, Procedure, Task, start }
+import ./procedure { Event, Gap, Minutes, Procedure, Task, Waiver, start }
 import ./strategy { Run }
 
 pub data Remainder {
@@ -40,6 +40,7 @@ pub fn of(whole: Procedure, log: Logbook) -> Remainder {
     gaps: whole.gaps.filter_map(gap => rest_of_gap(gap, log, ids)),
     tasks: whole.tasks.filter_map(task => rest_of_task(task, log, ids)),
     statements: whole.statements,
+    waivers: whole.waivers.map(waiver => rest_of_waiver(waiver, ids)),
   }
 
   Remainder { procedure, events }
@@ -125,6 +126,12 @@ fn rest_of_task(task: Task, log: Logbook, ids: Map<Event, Event>) -> Task? {
     longest: began + task.longest - log.now,
     line: task.line,
   }
+}
+
+// A waived task that has ended has no end to come.
+fn rest_of_waiver(waiver: Waiver, ids: Map<Event, Event>) -> Waiver {
+  end = waiver.task_end else return waiver
+  Waiver { ..waiver, task_end: ids.get(end) }
 }
 
 // There's no time left to wait for a minute that has come.

@@ -1,4 +1,5 @@
 // Sets aside the lines that staff waive.
+import ./plan { Entry }
 import ./procedure { Procedure, Waiver }
 
 pub data Refusal { message: Text }
@@ -30,4 +31,22 @@ pub fn apply(written: Procedure, lines: [Int]) -> Procedure {
   })
 
   Procedure { ..written.only_lines(usable.difference(waived)), waivers }
+}
+
+// A plan takes a waived task's end for an event that staff time, but a waiver gives them no say in
+// it. So this fails unless the plan lets each such end come at any minute.
+pub fn check_plan(entries: [Entry], procedure: Procedure) {
+  for waiver in procedure.waivers {
+    end = waiver.task_end else continue
+    if entries.any(entry => entry.event == end and not is_free(entry)) {
+      fail Refusal {
+        message: "line {waiver.line} is a task that hasn't ended, and a plan without it would "
+          + "have staff time {procedure.names[end]}, which they can only observe",
+      }
+    }
+  }
+}
+
+fn is_free(entry: Entry) -> Bool {
+  entry.earliest == 0 and entry.latest is none and entry.timing is :chosen([])
 }
