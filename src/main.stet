@@ -9,6 +9,7 @@ import ./conflict
 import ./conflict_text
 import ./language
 import ./logbook
+import ./notes
 import ./plan
 import ./plan_text
 import ./procedure { Procedure }
@@ -22,11 +23,14 @@ data Options {
   file: cli.FileOrDash,  // the procedure, or - for standard input
   log: cli.FileOrDash?,  // all that has happened so far
   now: Text?,            // the minutes since the start
+  waive: List<Text>,     // set aside the range or deadline on this line
 }
   where (log is none) == (now is none), "--log and --now go together",
     file.text() != "-" or log?.text() != "-", "FILE and --log can't both be standard input"
 
-Options is cli.Cli { file as "FILE", log as "--log LOG", now as "--now MINUTE" }
+Options is cli.Cli {
+  file as "FILE", log as "--log LOG", now as "--now MINUTE", waive as "--waive LINE"
+}
 
 table Outcome  | exit_code: u8 {
   controllable | 0
@@ -108,8 +112,14 @@ fn answer(options: Options) -> (Outcome, Text) {
     fail BadNow { message: e.message }
   }
 
-  procedure = language.parse(io.reader_or_stdin(options.file.path()).read_all())
-  (some(file), some(minute)) = (options.log, now) else return check(procedure)
+  waived = options.waive.map(word => waiver.parse_line(word))
+  written = language.parse(io.reader_or_stdin(options.file.path()).read_all())
+  procedure = waiver.apply(written, waived)
+  (some(file), some(minute)) = (options.log, now) else {
+    (outcome, text) = check(procedure)
+    return (outcome, notes.render(notes.of_waivers(procedure), procedure) + text)
+  }
+
   log = logbook.parse(io.reader_or_stdin(file.path()).read_all(), procedure, minute)
   given = advice.give(procedure, log)
   (if given.is_on_track { :on_track } else { :off_track }, given.text)

@@ -194,10 +194,10 @@ const flight = """
     deadline report: 150
     """
 
-fn ask(log: Str, now: Str, source: Str = flight) -> CommandResult {
+fn ask(log: Str, now: Str, source: Str = flight, more: Str = "") -> CommandResult {
   write_file("flight.txt", source)
   write_file("log.txt", log)
-  run_command("flight.txt --log log.txt --now {now}")
+  run_command("flight.txt --log log.txt --now {now} {more}")
 }
 
 test "with an empty log, the windows open now" with scenarios {
@@ -353,5 +353,166 @@ test "the two options go together, and only one file may be standard input" with
       ran = run_command(command, input: flight)
       expect ran.exit_code == 2 and ran.stdout == "" and ran.stderr.contains(message)
     }
+  })
+}
+
+test "waiving a deadline that's at risk gives a plan for the rest" with scenarios {
+  text = """
+    Waived: line 6: deadline report: 150
+
+    Minute 58: keep to every line below, and every remaining gap and deadline will be met.
+
+    Ready now: nothing
+    Due by minute 178, or sooner if a line below says so: report
+
+    burst: expect from minute 128 to 168
+      observed, 70 to 110 minutes after release
+    report: do from minute 128 to 178
+      if burst happens first, at most 10 minutes after it
+      wait for burst or until minute 153, whichever is first
+    """
+  with_tool(() => {
+    expect ask("release at 58\n", "58", more: "--waive 6") == CommandResult { stdout: "{text}\n" }
+  })
+}
+
+test "a line that's missed and isn't waived still exits with 1" with scenarios {
+  text = """
+    Waived: line 3: choose shift -> release: 30 to 60
+    Missed: line 6: deadline report: 150
+
+    Minute 152: keep to every line below, and every remaining gap and deadline will be met.
+
+    Ready now: report
+    Due by minute 155, or sooner if a line below says so: report
+
+    report: do from minute 152 to 155
+    """
+  with_tool(() => {
+    expect ask("release at 62\nburst at 145\n", "152", more: "--waive 3")
+      == CommandResult { exit_code: 1, stdout: "{text}\n" }
+  })
+}
+
+test "waived lines aren't missed, and each gets one note in line order" with scenarios {
+  text = """
+    Waived: line 3: choose shift -> release: 30 to 60
+    Waived: line 6: deadline report: 150
+
+    Minute 152: keep to every line below, and every remaining gap and deadline will be met.
+
+    Ready now: report
+    Due by minute 155, or sooner if a line below says so: report
+
+    report: do from minute 152 to 155
+    """
+  with_tool(() => {
+    write_file("log.txt", "release at 62\nburst at 145\n")
+    expect run_command("- --waive 6 --log log.txt --waive 3 --now 152 --waive 6", input: flight)
+      == CommandResult { stdout: "{text}\n" }
+  })
+}
+
+test "a conflict that remains doesn't quote the waived line" with scenarios {
+  text = """
+    Waived: line 3: choose shift -> release: 30 to 60
+
+    Minute 62: these lines now defeat every strategy.
+
+      line 4: observe release -> burst: 70 to 110
+      line 5: gap burst -> report: -15 to 10
+      line 6: deadline report: 150
+      log line 1: release at 62
+    """
+  with_tool(() => {
+    expect ask("release at 62\n", "62", more: "--waive 3")
+      == CommandResult { exit_code: 1, stdout: "{text}\n" }
+  })
+}
+
+test "a waiver's note goes among the others in line order" with scenarios {
+  text = """
+    Missed: line 3: choose shift -> release: 30 to 60
+    Waived: line 5: gap burst -> report: -15 to 10
+
+    Minute 62: keep to every line below, and every remaining gap and deadline will be met.
+
+    Ready now: report
+    Due by minute 150, or sooner if a line below says so: report
+
+    report: do from minute 62 to 150
+    burst: expect from minute 132 to 172
+      observed, 70 to 110 minutes after release
+    """
+  with_tool(() => {
+    expect ask("release at 62\n", "62", more: "--waive 5")
+      == CommandResult { exit_code: 1, stdout: "{text}\n" }
+  })
+}
+
+test "without a log, the notes come first and a plan has another heading" with scenarios {
+  source = """
+    # The early bulletin
+
+    start shift
+    event release burst report
+    choose shift -> release: 30 to 60
+    observe release -> burst: 70 to 110
+    gap burst -> report: -15 to 10
+    deadline  report: 120   # on air
+    """
+  text = """
+    Waived: line 8: deadline report: 120
+
+    Controllable: keep to every line below, and every other gap and deadline will be met.
+
+    shift: minute 0
+    release: do from minute 30 to 60
+    burst: expect from minute 100 to 170
+      observed, 70 to 110 minutes after release
+    report: do from minute 100 to 180
+      if burst happens first, at most 10 minutes after it
+      wait for burst or until 95 minutes after release, whichever is first
+    """
+  with_tool(() => {
+    expect run_command("- --waive 8", input: source) == CommandResult { stdout: "{text}\n" }
+  })
+}
+
+test "only the number of a line with a range or a deadline can be waived" with scenarios {
+  with_tool(() => {
+    expect run_command("- --waive 2", input: flight)
+      == refused("--waive: line 2 has no range or deadline")
+    expect ask("no log", "5", more: "--waive 7")
+      == refused("--waive: line 7 has no range or deadline")
+    for word in ["0", "-6", "06", "report"] {
+      expect run_command("missing.txt --waive {word}")
+        == refused("--waive: expected a line's number, such as 6, but found {word}")
+    }
+  })
+}
+
+test "a waiver never hides a mistake in the file" with scenarios {
+  with_tool(() => {
+    expect run_command("- --waive 6", input: flight.replace("150", "0150"))
+      == refused("line 6: 0150 has a leading zero: write a count of minutes, not a clock time")
+    expect run_command("- --waive 4", input: "{flight}\nchoose shift -> burst: 0 to 200")
+      == refused("line 7: staff can't choose when burst happens: line 4 observes it")
+  })
+}
+
+test "waiving the flight doesn't let a plan choose when the balloon bursts" with scenarios {
+  refusal = refused(
+    "--waive: line 4 is a task that hasn't ended, and a plan without it would have staff time "
+      + "burst, which they can only observe"
+  )
+  with_tool(() => {
+    expect run_command("- --waive 4", input: flight) == refusal
+    expect ask("release at 58", "58", more: "--waive 4") == refusal
+    expect ask("release at 30", "141", more: "--waive 4") == refusal
+
+    // The report can still be planned for an overdue flight, once it isn't tied to the burst.
+    untied = ask("release at 30", "141", more: "--waive 4 --waive 5")
+    expect untied.exit_code == 0 and untied.stdout.contains("report: do from minute 141 to 150\n")
   })
 }
