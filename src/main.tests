@@ -1,6 +1,8 @@
 // These tests run the real main on a simulated machine.
+import random
 import server/scenarios { CommandResult, run_command, start_command, write_file }
 import ./samples { source_with }
+import ./shifts
 
 const sounding: [u8] = embed "../examples/sounding.txt"
 const foresight: [u8] = embed "../examples/foresight.txt"
@@ -515,4 +517,68 @@ test "waiving the flight doesn't let a plan choose when the balloon bursts" with
     untied = ask("release at 30", "141", more: "--waive 4 --waive 5")
     expect untied.exit_code == 0 and untied.stdout.contains("report: do from minute 141 to 150\n")
   })
+}
+
+// Works out the answer with waivers from the answer for a file in which those lines are blank.
+fn with_waivers(blanked: CommandResult, source: Str, lines: [Int]) -> CommandResult {
+  var notes_by_line = lines.map(line => (line, "Waived: line {line}: {source.lines()[line - 1]}\n"))
+  var rest = copy blanked.stdout
+  for note in blanked.stdout.lines() {
+    if note.starts_with("Missed:")
+        or note.starts_with("Out of range:")
+        or note.starts_with("Overdue:") {
+      line =
+        note.split(':').list()[1].trim_prefix(" line ").to_int() else panic("no line in {note}")
+      notes_by_line.push((line, "{note}\n"))
+      rest = rest.replace("{note}\n", "")
+    }
+  }
+
+  heading = notes_by_line.sorted().map(note => note.1).join("")
+  body = rest.trim_prefix("\n").replace("and every gap", "and every other gap")
+  CommandResult { ..blanked, stdout: "{heading}\n{body}" }
+}
+
+// Returns whether a printed plan has a limit or an instruction for the event.
+fn is_timed(name: Str, printed: Str, now: Int) -> Bool {
+  free = "\n{name}: do at minute {now} or later\n"
+  printed.contains("\n{name}: do ") and (not printed.contains(free) or printed.contains("{free} "))
+}
+
+test "the answer is that for blank lines, unless its plan would time a waived task" with scenarios {
+  set_time_limit(120s)
+  var rng = random.new(1), answers = 0, refusals = 0
+  with_tool(() => {
+    for seed in 0..400 {
+      source = samples.small_source(seed)
+      written = samples.parsed(source)
+      lines = written.lines().filter(_ => rng.chance(0.3))
+      if lines.is_empty() { continue }
+      position = shifts.any_position(written, edit rng)
+      log = shifts.log_at(position, written)
+      write_file("log.txt", log.records.map((_, record) => record.statement).join("\n"))
+      var blanked_source = ""
+      for index, line in source.lines() {
+        blanked_source.add(if lines.has(index + 1) { "\n" } else { "{line}\n" })
+      }
+
+      options = lines.reversed().map(line => "--waive {line}").join(" ")
+      for (command, now) in [("-", 0), ("- --log log.txt --now {position.now}", position.now)] {
+        blanked = run_command(command, input: blanked_source)
+        waived = run_command("{command} {options}", input: source)
+        if written.tasks.any(
+          task => lines.has(task.line) and is_timed(written.names[task.to], blanked.stdout, now)
+        ) {
+          expect waived.exit_code == 2 and waived.stdout == ""
+          expect waived.stderr.starts_with("deadlines: --waive: line ")
+          refusals += 1
+        } else {
+          expect (seed, waived) == (seed, with_waivers(blanked, source, lines))
+          answers += 1
+        }
+      }
+    }
+  })
+
+  expect answers > 400 and refusals > 30
 }

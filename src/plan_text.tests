@@ -7,6 +7,7 @@ import ./procedure { Event, Gap, Procedure, Task }
 import ./samples
 import ./shifts
 import ./tightening
+import ./waiver
 
 type Line =
   | not_before(anchor: Event, minutes: Int)
@@ -528,4 +529,44 @@ test "staff who ask after every move of a longer procedure may keep their plan o
 
     expect not game.is_lost(procedure, position) and ask(procedure, position).notes.is_empty()
   }
+}
+
+// The plan takes a waived task's end for the staff's own. In this game they only observe it, and it
+// may come well outside its range.
+test "a plan with waivers meets every other line, whenever a waived task ends" {
+  set_time_limit(120s)
+  var rng = random.new(1), plans = 0, with_open_task = 0
+  for seed in 0..600 {
+    written = shifts.small_procedure(seed)
+
+    // The second deadlines stay, so that the game ends.
+    lines = samples.parsed(samples.small_source(seed)).lines().filter(_ => rng.chance(0.5))
+    procedure = waiver.apply(written, lines)
+    first = shifts.any_position(written, edit rng)
+    reply = ask(procedure, first) catch waiver.Refusal(_) { continue }
+    sheet = reply.sheet else continue
+    real = Procedure {
+      ..written,
+      gaps: shifts.without_missed(written, first).gaps.filter(gap => not lines.has(gap.line)),
+      tasks: written.tasks.map(task => if lines.has(task.line) {
+        Task { ..task, shortest: 0, longest: 8 }
+      } else {
+        task
+      }),
+    }
+
+    for position in reachable(real, first, reached => sheet.allowed_moves(real, reached)) {
+      if not rng.chance(0.05) { continue }
+      again = ask(procedure, position)
+      expect (seed, position, again.notes) == (seed, position, reply.notes)
+      expect again.sheet is not none or position.is_over()
+    }
+
+    plans += 1
+    if real.tasks.any(task => lines.has(task.line) and first.times[task.to] is none) {
+      with_open_task += 1
+    }
+  }
+
+  expect plans > 150 and with_open_task > 20
 }
