@@ -17,8 +17,11 @@ pub data Advice { is_on_track: Bool, text: Text }
 
 // Fails if the plan would rest on when a waived task ends.
 pub fn give(procedure: Procedure, log: Logbook) -> Advice {
+  claim if succeeds { notes.announces_waivers(result.text, procedure) }
   claim before plan_text.render_rest(checked, now, _, events) {
-    now == log.now and is_safe_to_follow(checked.entries, events, procedure, log)
+    now == log.now
+      and is_safe_to_follow(checked.entries, events, procedure, log)
+      and waiver.leaves_tasks_free(checked.entries, checked.procedure)
   }
 
   // Staff are only told of a conflict if what's left defeats every strategy.
@@ -29,9 +32,8 @@ pub fn give(procedure: Procedure, log: Logbook) -> Advice {
   }
 
   found = notes.find(procedure, log)
-  var text = notes.render(found, procedure)
   ahead = look_ahead(procedure, log)
-  text.add("Minute {log.now}: {ahead.text}")
+  text = notes.render(found, procedure, "Minute {log.now}: {ahead.text}")
   Advice { is_on_track: ahead.is_on_track and not found.any(note => note.kind == :missed), text }
 }
 

@@ -41,23 +41,30 @@ table Outcome  | exit_code: u8 {
   lost_output  | 3
 }
 
-// Whatever is printed is the answer for the procedure in the file that was read, and for the log if
-// there is one.
+// Whatever is printed is the answer for the procedure in the file that was read, less the waived
+// lines, and for the log if there is one. It begins with a note for each line that was set aside.
 claim before io.write_stdout(printed) {
   any answer(options) returned _ {
     any io.Reader.read_all(_) returned bytes {
-      if options.log is none {
-        any check(procedure) returned given {
-          printed == given.1 and is_read_from(procedure, bytes)
-        }
-      } else {
-        any advice.give(procedure, log) returned given {
-          printed == given.text
-            and is_read_from(procedure, bytes)
-            and any io.Reader.read_all(_) returned logged {
-              log.is_read_from(lines_in(logged), procedure.names)
+      any waiver.apply(written, lines) returned left {
+        is_read_from(written, bytes)
+          and waiver.sets_aside(left, written, lines)
+          and notes.announces_waivers(printed, left)
+          and if options.log is none {
+            any check(procedure) returned given {
+              identical(procedure, left) and any notes.render(found, _, rest) returned text {
+                printed == text and rest == given.1 and found == notes.of_waivers(left)
+              }
             }
-        }
+          } else {
+            any advice.give(procedure, log) returned given {
+              printed == given.text
+                and identical(procedure, left)
+                and any io.Reader.read_all(_) returned logged {
+                  log.is_read_from(lines_in(logged), procedure.names)
+                }
+            }
+          }
       }
     }
   }
@@ -79,6 +86,8 @@ fn check(procedure: Procedure) -> (Outcome, Text) {
   claim fails or result.0 == :defeated or any plan_text.render(checked) returned text {
     result.0 == :controllable and result.1 == text and identical(checked.procedure, procedure)
   }
+
+  claim before plan_text.render(checked) { waiver.leaves_tasks_free(checked.entries, procedure) }
 
   // The lines that are quoted are the procedure's, and what they say defeats every strategy.
   claim fails or result.0 == :controllable or any conflict.isolate(_, _) returned found {
@@ -117,7 +126,7 @@ fn answer(options: Options) -> (Outcome, Text) {
   procedure = waiver.apply(written, waived)
   (some(file), some(minute)) = (options.log, now) else {
     (outcome, text) = check(procedure)
-    return (outcome, notes.render(notes.of_waivers(procedure), procedure) + text)
+    return (outcome, notes.render(notes.of_waivers(procedure), procedure, text))
   }
 
   log = logbook.parse(io.reader_or_stdin(file.path()).read_all(), procedure, minute)

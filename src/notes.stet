@@ -21,6 +21,8 @@ pub fn find(procedure: Procedure, log: Logbook) -> List<Note> {
       == any gap in procedure.gaps { gap.line == line and is_missed(gap, log) }
   }
 
+  claim has_waivers_of(result, procedure)
+
   // There's no false alarm: unless it's waived, a noted line is broken however the day goes on.
   claim every run: Run {
     if is_as_written(procedure) and agrees_with_log(run, procedure, log) {
@@ -39,24 +41,64 @@ pub fn find(procedure: Procedure, log: Logbook) -> List<Note> {
     .map(gap => Note { kind: :missed, line: gap.line })
   of_tasks = procedure.tasks.filter_map(task => trouble(task, log)
     .map(kind => Note { kind, line: task.line }))
+  prove every run: Run {
+    if is_as_written(procedure) and agrees_with_log(run, procedure, log) {
+      (every note in of_gaps { breaks_line(run, procedure, note.line) })
+        and every note in of_tasks { breaks_line(run, procedure, note.line) }
+    }
+  }
+
   (of_gaps + of_tasks + of_waivers(procedure)).sorted_by(note => note.line)
 }
 
 // These are the only notes that there can be without a log.
 pub fn of_waivers(procedure: Procedure) -> List<Note> {
+  claim has_waivers_of(result, procedure)
+
   procedure.waivers.map(waiver => Note { kind: :waived, line: waiver.line })
 }
 
-// Words the notes that come before an answer.
-pub fn render(found: [Note], procedure: Procedure) -> Text {
+// Words the notes, and puts them before the answer.
+pub fn render(found: [Note], procedure: Procedure, answer: Str) -> Text {
+  claim result
+    == if found.is_empty() {
+      answer.bytes
+    } else {
+      wording(found, procedure) + "\n".bytes + answer.bytes
+    }
+
+  claim if has_waivers_of(found, procedure) { announces_waivers(result, procedure) }
+
   var text = ""
-  for note in found {
+  for at, note in found {
+    invariant text == wording(found[..at], procedure)
+
     text.add("{note.kind.label}: {procedure.quote(note.line)}\n")
   }
 
   if not found.is_empty() { text.add("\n") }
 
+  text.add(answer)
   text
+}
+
+// Returns whether the text begins with notes that quote each waived line, and call no other waived.
+pub spec fn announces_waivers(text: [u8], procedure: Procedure) -> Bool {
+  any found: List<Note> {
+    has_waivers_of(found, procedure) and wording(found, procedure).is_prefix_of(text)
+  }
+}
+
+spec fn has_waivers_of(found: [Note], procedure: Procedure) -> Bool {
+  every line: Int {
+    (any note in found { note.kind == :waived and note.line == line }) == procedure.waives(line)
+  }
+}
+
+spec fn wording(found: [Note], procedure: Procedure) -> [u8] {
+  found.flat_map(
+    note => "{note.kind.label}: line {note.line}: {procedure.statements.get(note.line) else ""}\n".bytes
+  )
 }
 
 // Returns whether the gap, taken alone, can no longer be met.

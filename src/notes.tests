@@ -75,7 +75,7 @@ test "a waived line gets one note, among the others, however it was broken" {
 
 test "notes quote their lines, with a blank line after the last" {
   procedure = waiver.apply(procedure_with(["deadline  a: 5  # soon", "deadline b: 6"]), [4, 3])
-  expect render(of_waivers(procedure), procedure)
-    == "Waived: line 3: deadline a: 5\nWaived: line 4: deadline b: 6\n\n"
-  expect render([], procedure) == ""
+  expect render(of_waivers(procedure), procedure, "a plan")
+    == "Waived: line 3: deadline a: 5\nWaived: line 4: deadline b: 6\n\na plan"
+  expect render([], procedure, "a plan") == "a plan"
 }

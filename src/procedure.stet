@@ -48,6 +48,10 @@ pub spec fn Procedure.waives(self, line: Int) -> Bool {
   any waiver in @waivers { waiver.line == line }
 }
 
+pub spec fn Procedure.waives_task_ending_at(self, event: Event) -> Bool {
+  any waiver in @waivers { waiver.task_end == event }
+}
+
 // Returns the lines that have a gap or a task, in order.
 pub fn Procedure.lines(self) -> List<Int> {
   claim every line: Int { result.has(line) == @uses_line(line) }
