@@ -76,3 +76,14 @@ code=0
 relay_log 400 | "$PROGRAM" procedure --log - --now 4002 > out || code=$?
 test "$code" = 1
 test "$(grep -c '^  line ' out)" = 200
+
+# Waiving the deadline gives those 100 tasks a plan.
+relay_log 400 | "$PROGRAM" procedure --log - --now 4002 --waive 1502 > out
+expect_line 'Waived: line 1502: deadline end500: 5000'
+expect_line 'Ready now: begin401'
+
+# Every line that can be waived, last first
+"$PROGRAM" procedure $(seq 1502 -1 3 | awk '$1 % 3 != 2 || $1 == 1502 { print "--waive", $1 }') > out
+test "$(grep -c '^Waived: ' out)" = 1001
+test "$(head -n 1 out)" = 'Waived: line 3: gap end0 -> begin1: 1 to 20'
+expect_line 'begin500: do at minute 0 or later'
