@@ -19,9 +19,14 @@ pub data Advice { is_on_track: Bool, text: Text }
 pub fn give(procedure: Procedure, log: Logbook) -> Advice {
   claim if succeeds { notes.announces_waivers(result.text, procedure) }
   claim before plan_text.render_rest(checked, now, _, events) {
-    now == log.now
-      and is_safe_to_follow(checked.entries, events, procedure, log)
-      and waiver.leaves_tasks_free(checked.entries, checked.procedure)
+    now == log.now and is_safe_to_follow(checked.entries, events, procedure, log)
+  }
+
+  // Each waived task that's still to end is known to the plan, which leaves it free.
+  claim before plan_text.render_rest(checked, _, _, events) {
+    waiver.leaves_tasks_free(checked.entries, checked.procedure) and every id in 1..events.size {
+      if procedure.waives_task_ending_at(events[id]) { checked.procedure.waives_task_ending_at(id) }
+    }
   }
 
   // Staff are only told of a conflict if what's left defeats every strategy.

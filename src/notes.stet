@@ -82,7 +82,7 @@ pub fn render(found: [Note], procedure: Procedure, answer: Str) -> Text {
   text
 }
 
-// Returns whether the text begins with notes that quote each waived line, and call no other waived.
+// Returns whether the text begins with notes that quote each waived line.
 pub spec fn announces_waivers(text: [u8], procedure: Procedure) -> Bool {
   any found: List<Note> {
     has_waivers_of(found, procedure) and wording(found, procedure).is_prefix_of(text)
