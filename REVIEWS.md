@@ -55,3 +55,33 @@ Line numbers here are those of the procedure in README.md.
 - 17,000 shifts run from `Ready now` and `Due by` alone, asking again each minute, of which 3,600 had a waived task. Six got stuck as in bug 1, and the rest met every line that wasn't waived. Reversing the declarations found bug 2.
 - Odd numbers after `--waive` and `--now`, repeated options, a link, a folder, pipes, the program's own output as input, a procedure as its own log, closed streams and a full disk.
 - A gap between every pair of 400 events (8 seconds at most), 200 events that each wait for 200 tasks, and one line 100,000 times.
+
+## 2027-01-08, of b406130
+One new bug, again in waiving a task that hasn't ended. The code hasn't changed since the review above, so its two bugs are still open.
+
+### Bugs
+
+**3. A task can't be waived if the next task begins at its end and may take no time.**
+
+    start shift
+    event release burst received
+    observe release -> burst: 70 to 110
+    observe burst -> received: at most 10
+
+With the log `release at 30`, the flight is overdue at `--now 141`. Adding `--waive 3` should give a plan, with exit 0. The ticket asks for the answer that a blank line gets, and that answer holds whenever the flight ends, since the procedure has no gap or deadline to miss. So the reason that NOTES.md gives for departing from the ticket doesn't apply. With or without the log, the program exits with 2:
+
+    deadlines: --waive: line 3 is a task that hasn't ended, and a plan without it would have staff time burst, which they can only observe
+
+With `1 to 10` or `exactly 0` on line 4, the waiver is accepted. Unlike bug 2, the order of the names doesn't matter. Waiving line 4 as well gets an answer, but it says `Ready now: burst, received`, and loses a range that was good.
+
+### For the owner to decide
+- **A plan can have an instruction for something that can't happen.** With `observe fill -> filled: at most 25` and no waiver, `fill` gets the line `if filled happens first, at once`. The filling can't end before it begins, so the line is harmless, but it could puzzle staff.
+- **Tasks that may take no time are much slower, in the order in which they happen.** Take 399 lines `observe e0 -> e1: 0 to 9`, `observe e1 -> e2: 0 to 9` and so on, and `deadline e399: 3590`. That conflict took 150 seconds, and 8 with the lines reversed. One of 300 lines took 40 seconds, where README.md gives 2, which is right for `1 to 9`. At 100 events it's under a second, so no office is likely to notice.
+
+### What was tried
+- 270,000 random procedures of 8 to 60 events, with runs of tasks, up to 18 waits, times in the millions, and gaps pushed to the last minute that works or one past it. A separate checker agreed on every verdict and every window, including those that never close.
+- The 39,000 conflicts among those, of up to 37 lines. None had a line to spare, and each step under `Why:` was read back from the printed text and followed from what it cites.
+- 60,000 shifts of 4 to 25 events, asking again as they went. In two of five, staff broke the plan and tasks left their ranges. The notes, exit codes, windows, `Due by` and the conflicts' lines and log entries were right. With up to 10 events, `Ready now` left out a safe event only if it was to follow another in that minute.
+- 15,000 shifts that kept a waiver from the first plan on. For staff who kept to the plan, asking again never brought a refusal.
+- Odd text in both files: no-break spaces, control characters, UTF-16, byte order marks, other digits and dashes, keywords as names, and accents in several scripts.
+- A file name that isn't UTF-8, a log from a named pipe, and non-blocking streams that stall for 35 seconds.
