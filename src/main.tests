@@ -358,6 +358,17 @@ test "the two options go together, and only one file may be standard input" with
   })
 }
 
+test "a second --log or --now is refused, and doesn't replace the first" with scenarios {
+  with_tool(() => {
+    write_file("late.txt", "")
+    for (option, value) in [("--log", " late.txt"), ("--log", "=log.txt"), ("--now", " 41")] {
+      ran = ask("release at 30\n", "40", more: "{option}{value}")
+      expect ran.exit_code == 2 and ran.stdout == ""
+      expect ran.stderr.starts_with("deadlines: {option} was given twice")
+    }
+  })
+}
+
 test "waiving a deadline that's at risk gives a plan for the rest" with scenarios {
   text = """
     Waived: line 6: deadline report: 150
