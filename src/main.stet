@@ -139,7 +139,7 @@ fn report(outcome: Outcome, message: Str) -> u8 {
 }
 
 fn main() -> u8 {
-  options = cli.read<Options>("deadlines") catch e { return cli.report(e) }
+  options = cli.read<Options>("deadlines", reject_repeats: true) catch e { return cli.report(e) }
   (outcome, text) = answer(options) catch e { return report(:bad_input, "{e}") }
   io.write_stdout(text) catch e { return report(:lost_output, "the output is incomplete: {e}") }
   outcome.exit_code
