@@ -514,6 +514,15 @@ test "a waiver never hides a mistake in the file" with scenarios {
   })
 }
 
+test "a waiver never hides a mistake in the log" with scenarios {
+  mistake = "log line 1: burst ends a task that begins at release, which"
+  with_tool(() => {
+    expect ask("burst at 20\n", "20", more: "--waive 4") == refused("{mistake} isn't in the log")
+    expect ask("burst at 20\nrelease at 30\n", "40", more: "--waive 4")
+      == refused("{mistake} is later, at minute 30")
+  })
+}
+
 test "waiving the flight doesn't let a plan choose when the balloon bursts" with scenarios {
   refusal = refused(
     "--waive: line 4 is a task that hasn't ended, and a plan without it would have staff time "
