@@ -36,12 +36,23 @@ pub spec fn Logbook.is_read_from(self, lines: [[u8]], names: [Text]) -> Bool {
     }
 }
 
+// Returns whether each task that has ended had begun by then.
+pub spec fn Logbook.has_beginnings(self, procedure: Procedure) -> Bool {
+  every event, record in @records {
+    if procedure.task_ending_at(event) is some(task) {
+      @time(task.from) is some(began) and began <= record.minute
+    }
+  }
+}
+
 // Fails with the first line that's wrong by itself, or else the first that ends a task which hadn't
 // begun.
 pub fn parse(source: [u8], procedure: Procedure, now: Minutes) -> Logbook {
   claim if succeeds {
     result.now == now and result.is_read_from(lines_in(source), procedure.names)
   }
+
+  claim if succeeds { result.has_beginnings(procedure) }
 
   var events = Map<List<Char>, Event>()
   for event, name in procedure.names { events[language.key_of(name)] = event }
@@ -99,6 +110,8 @@ fn Logbook.add_line(
 }
 
 fn Logbook.check_beginnings(self, procedure: Procedure) {
+  claim succeeds == @has_beginnings(procedure)
+
   for event, record in @records {
     task = procedure.task_ending_at(event) else continue
     (from, to) = (procedure.names[task.from], procedure.names[event])

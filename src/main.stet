@@ -60,6 +60,7 @@ claim before io.write_stdout(printed) {
             any advice.give(procedure, log) returned given {
               printed == given.text
                 and identical(procedure, left)
+                and log.has_beginnings(written)
                 and any io.Reader.read_all(_) returned logged {
                   log.is_read_from(lines_in(logged), procedure.names)
                 }
