@@ -35,4 +35,3 @@
 - A log's entry is quoted as a procedure's line is: without its comment, and with one space between words.
 - "Taken alone" means with no other line to keep to, not even an `observe`. A deadline that's only at risk isn't `Missed:`, and it's for staff to decide whether to waive it.
 - A waived line's number is written as a conflict quotes it, so `06` and `+6` are refused.
-- The log is checked against the lines that aren't waived. So it may have the end of a waived task without its beginning.

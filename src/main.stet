@@ -130,7 +130,7 @@ fn answer(options: Options) -> (Outcome, Text) {
     return (outcome, notes.render(notes.of_waivers(procedure), procedure, text))
   }
 
-  log = logbook.parse(io.reader_or_stdin(file.path()).read_all(), procedure, minute)
+  log = logbook.parse(io.reader_or_stdin(file.path()).read_all(), written, minute)
   given = advice.give(procedure, log)
   (if given.is_on_track { :on_track } else { :off_track }, given.text)
 }
