@@ -243,6 +243,29 @@ test "a wait on a running task lasts until a set minute" with scenarios {
   })
 }
 
+test "the release isn't ready in the filling's last minute" with scenarios {
+  source = """
+    start shift
+    event fill filled release
+    observe fill -> filled: 10 to 25
+    gap filled -> release: at most 20
+    """
+  text = """
+    Minute 30: keep to every line below, and every remaining gap and deadline will be met.
+
+    Ready now: nothing
+    Due by minute 50, or sooner if a line below says so: release
+
+    filled: expect at minute 30
+      observed, 10 to 25 minutes after fill
+    release: do from minute 30 to 50
+      not before filled
+    """
+  with_tool(() => {
+    expect ask("fill at 5\n", "30", source) == CommandResult { stdout: "{text}\n" }
+  })
+}
+
 test "a late release defeats every strategy" with scenarios {
   text = """
     Minute 58: these lines now defeat every strategy.
