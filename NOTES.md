@@ -16,6 +16,7 @@
 10. While I keep to the first plan or a later one, and tasks keep to their ranges, asking again with the same waivers never brings a new note or a conflict.
 11. What the log says is fact, even if it broke the plan. Every other event happens now or later, and a running task may end at any minute that's left in its range, including this one.
 12. No line is ever set aside without a note that says so.
+13. An event that a line, or a chain of lines that each order two events, puts at or after a running task's end is never ready before I've logged that end.
 
 ## Other rules
 - Staff may act in the minute in which they see a task end. Where a reaction takes time, the procedure has to say so with a gap.
@@ -30,7 +31,7 @@
 - Lines end with LF or CR LF. Any other line break inside a line (CR, VT, FF, U+0085, U+2028 or U+2029) is refused, since a comment could hide the statements after it.
 - A plan lists events by their earliest minute, which needn't be the order on the day. It leaves out most instructions that others imply.
 - Of events that always share a minute, one leads and the others are done "as soon as" it happens. An observed one leads, or else the first that was declared.
-- A task in its last minute is counted on to end in that minute. So an event that mustn't come before its end can be ready before the end is logged.
+- A chain of lines that holds an event back may pass through a logged event. An event that's held for several ends gets a `not before` for each.
 - A log may have the end of a `choose` without its beginning. That line is then judged as a gap is.
 - A log's entry is quoted as a procedure's line is: without its comment, and with one space between words.
 - "Taken alone" means with no other line to keep to, not even an `observe`. A deadline that's only at risk isn't `Missed:`, and it's for staff to decide whether to waive it.

@@ -4,6 +4,7 @@ import ./conflict
 import ./day { is_safe_to_follow }
 import ./logbook { Logbook }
 import ./notes
+import ./ordering
 import ./plan
 import ./plan_text
 import ./procedure { Event, Procedure }
@@ -65,7 +66,7 @@ fn plan_the_rest(whole: Procedure, log: Logbook) -> Advice {
     }
   }
 
-  entries = plan.make(rest.procedure, bounds)
+  entries = ordering.hold_back(plan.make(rest.procedure, bounds), rest.events, whole, log)
   checked = audit.check(rest.procedure, entries) else panic("a plan failed its check")
   waiver.check_plan(entries, rest.procedure)
   var text = "keep to every line below, and every remaining gap and deadline will be met.\n\n"

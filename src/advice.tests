@@ -96,17 +96,18 @@ test "a task that begins at the start is running, even at minute 0" {
   expect text.contains("  wait for b or until minute 16, whichever is first\n")
 }
 
-test "a task in its last minute is counted on to end" {
+test "a task in its last minute is counted on to end, but what follows it waits" {
   statements = ["observe a -> d: 5 to 9", "gap d -> c: 0 to 2"]
   text = """
     Minute 9: {promise}
 
-    Ready now: c
+    Ready now: nothing
     Due by minute 11, or sooner if a line below says so: c
 
     d: expect at minute 9
       observed, 5 to 9 minutes after a
     c: do from minute 9 to 11
+      not before d
     """
   expect advice_for(statements, "a at 0\nb at 0", 9).text == "{text}\n"
   expect advice_for(statements, "a at 0\nb at 0", 8).text.contains("Ready now: nothing\n")

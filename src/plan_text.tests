@@ -505,7 +505,7 @@ test "an event that the lines put after a running task's end isn't ready, and no
   var rng = random.new(1), held = 0
   for seed in 0..3_000 {
     procedure = shifts.small_procedure(seed)
-    for _ in 0..5 {
+    for _ in 0..15 {
       position = shifts.any_position(procedure, edit rng)
       sheet = ask(procedure, position).sheet else continue
       moves = sheet.allowed_moves(procedure, position)

@@ -10,7 +10,7 @@ pub fn ready(entries: [Entry]) -> List<Event> {
 }
 
 // Any other instruction waits for an event, or for a minute that's still to come.
-fn is_ready(entry: Entry) -> Bool {
+pub fn is_ready(entry: Entry) -> Bool {
   entry.timing is :chosen(instructions)
     and entry.earliest == 0
     and instructions.all(instruction => instruction is :within(_, _))
