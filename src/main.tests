@@ -562,6 +562,102 @@ test "waiving the flight doesn't let a plan choose when the balloon bursts" with
   })
 }
 
+// `line` is the flight's.
+fn refused_flight(line: Int, quotes: [Str]) -> CommandResult {
+  refused(
+    "--waive: line {line} is a task that hasn't ended, and a plan without it would have staff time "
+      + "burst, which they can only observe. These lines stand in the way:\n  {quotes.join("\n  ")}"
+  )
+}
+
+test "a waived flight can't burst before its release" with scenarios {
+  source = """
+    start shift
+    event release burst bulletin
+    observe release -> burst: 70 to 110
+    gap burst -> bulletin: at least 10
+    gap bulletin -> release: at least 5
+    """
+  with_tool(() => {
+    expect run_command("- --waive 3", input: source) == refused_flight(3, [
+      "line 4: gap burst -> bulletin: at least 10",
+      "line 5: gap bulletin -> release: at least 5",
+    ])
+  })
+}
+
+test "an overdue flight may be waived if the report can wait for the burst" with scenarios {
+  text = """
+    Waived: line 4: observe release -> burst: 70 to 110
+    Waived: line 6: deadline report: 150
+
+    Minute 141: keep to every line below, and every remaining gap and deadline will be met.
+
+    Ready now: nothing
+
+    burst: expect at minute 141 or later
+      observed, any time after release
+    report: do at minute 141 or later
+      0 to 10 minutes after burst
+    """
+  with_tool(() => {
+    expect ask("release at 30\n", "141", more: "--waive 4 --waive 6")
+      == CommandResult { stdout: "{text}\n" }
+  })
+}
+
+test "a flight may be waived though another event may share the burst's minute" with scenarios {
+  text = """
+    Waived: line 3: observe release -> burst: 70 to 110
+
+    Minute 141: keep to every line below, and every remaining gap and deadline will be met.
+
+    Ready now: nothing
+
+    burst: expect at minute 141 or later
+      observed, any time after release
+    """
+  report_entry = "report: do at minute 141 or later\n  as soon as burst happens"
+  received_entry =
+    "received: expect at minute 141 or later\n  observed, 0 to 10 minutes after burst"
+  with_tool(() => {
+    for (names, statement, entry) in [
+      ("report burst", "gap burst -> report: exactly 0", report_entry),
+      ("burst report", "gap burst -> report: exactly 0", report_entry),
+      ("burst received", "observe burst -> received: at most 10", received_entry),
+    ] {
+      source =
+        "start shift\nevent release {names}\nobserve release -> burst: 70 to 110\n{statement}\n"
+      expect ask("release at 30\n", "141", source, "--waive 3")
+        == CommandResult { stdout: "{text}\n{entry}\n" }
+    }
+  })
+}
+
+test "a waived flight's burst is expected, and is never ready or due" with scenarios {
+  text = """
+    Waived: line 4: observe release -> burst: 70 to 110
+    Waived: line 5: gap burst -> report: -15 to 10
+
+    Minute 10: keep to every line below, and every remaining gap and deadline will be met.
+
+    Ready now: report
+    Due by minute 60, or sooner if a line below says so: release
+
+    report: do from minute 10 to 150
+    """
+  ending = """
+    release: do from minute 30 to 60
+    burst: expect at minute 30 or later
+      observed, any time after release
+    """
+  with_tool(() => {
+    expect ask("", "10", more: "--waive 4 --waive 5")
+      == CommandResult { stdout: "{text}\n{ending}\n" }
+    expect run_command("flight.txt --waive 4 --waive 5").stdout.ends_with("\n{ending}\n")
+  })
+}
+
 // Works out the answer with waivers from the answer for a file in which those lines are blank.
 fn with_waivers(blanked: CommandResult, source: Str, lines: [Int]) -> CommandResult {
   var notes_by_line = lines.map(line => (line, "Waived: line {line}: {source.lines()[line - 1]}\n"))
