@@ -194,3 +194,36 @@ test "the game agrees on what's missed or overdue, and a conflict has no line to
 
   expect conflicts > 500
 }
+
+// Leaves out every other line that isn't waived.
+fn can_wait_with(lines: [Int], shift: shifts.WaivedShift, waived: [Int]) -> Bool {
+  var solver = Solver.new()
+  solver.staff_can_win(shift.game.only_lines(Set.of(lines + waived)), shift.position)
+}
+
+test "a waiver is refused just when staff can't win, and its message has no line to spare" {
+  set_time_limit(120s)
+  var rng = random.new(1), plans = 0, refusals = 0
+  for seed in 0..2_000 {
+    shift = shifts.with_waivers(seed, edit rng)
+    waived = shift.procedure.waivers.map(given => given.line)
+    given = give(shift.procedure, shifts.log_at(shift.position, shift.game)) catch e {
+      quoted = numbers_after("  line ", "{e}")
+      expect quoted.all(line => not waived.has(line))
+      expect (seed, can_wait_with(quoted, shift, waived)) == (seed, false)
+      for dropped in quoted {
+        expect (seed, can_wait_with(quoted.filter(line => line != dropped), shift, waived))
+          == (seed, true)
+      }
+
+      refusals += 1
+      continue
+    }
+
+    if not given.text.contains(promise) { continue }
+    expect (seed, can_wait_with(shift.game.lines(), shift, waived)) == (seed, true)
+    plans += 1
+  }
+
+  expect plans > 500 and refusals > 200
+}

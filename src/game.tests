@@ -1,6 +1,6 @@
 // A procedure as a game between staff and nature, played a minute at a time. It's written from the
 // spec's words and knows nothing of the tightening rules, so it says what the right answers are.
-import ./procedure { Event, Procedure, start }
+import ./procedure { Event, Procedure, Task, start }
 
 // The minute at which each event happened, or none if it hasn't yet.
 pub type Times = List<Int?>
@@ -32,13 +32,18 @@ pub fn natures_choices(procedure: Procedure, position: Position) -> List<Positio
   for task in procedure.tasks {
     elapsed = position.now - (position.times[task.from] else continue)
     if position.times[task.to] is not none or position.still_running.has(task.to) { continue }
-    if elapsed < task.shortest { continue }
+    has_range = not is_waived(procedure, task.line)
+    if has_range and elapsed < task.shortest { continue }
     ended = position.after(:act(task.to))
-    if elapsed == task.longest { return [ended] }
+    if has_range and elapsed == task.longest { return [ended] }
     return [ended, Position { ..position, still_running: position.still_running + [task.to] }]
   }
 
   []
+}
+
+fn is_waived(procedure: Procedure, line: Int) -> Bool {
+  procedure.waivers.any(waiver => waiver.line == line)
 }
 
 pub fn is_observed(procedure: Procedure, event: Event) -> Bool {
@@ -67,7 +72,25 @@ pub fn is_lost(procedure: Procedure, position: Position) -> Bool {
   })
 }
 
-// Tries every line of play. Each of the staff's events needs a deadline, or this wouldn't end.
+pub fn running_tasks(procedure: Procedure, position: Position) -> List<Task> {
+  procedure.tasks.filter(
+    task => position.times[task.from] is not none and position.times[task.to] is none
+  )
+}
+
+// Returns whether the next minute would be just like this one: nothing has happened in it, and no
+// line is counting the minutes.
+pub fn is_quiet(procedure: Procedure, position: Position) -> Bool {
+  not position.times.has(position.now)
+    and procedure.gaps.all(gap => match (position.times[gap.from], position.times[gap.to]) {
+      (some(from), none) => gap.most is none and position.now - from >= gap.least
+      (none, some(_)) => false
+      else => true
+    })
+    and running_tasks(procedure, position).all(task => is_waived(procedure, task.line))
+}
+
+// Tries every line of play.
 pub type Solver { verdicts: Map<Position, Bool> = Map() }
 
 pub fn Solver.new() -> Solver { Solver {} }
@@ -78,13 +101,23 @@ pub fn Solver.staff_can_win(edit self, procedure: Procedure, position: Position)
   if @verdicts.get(position) is some(known) { return known }
   choices = natures_choices(procedure, position)
   verdict = if choices.is_empty() {
-    staff_moves(procedure, position).any(move => @staff_can_win(procedure, position.after(move)))
+    staff_moves(procedure, position).any(move => @is_safe(procedure, position, move))
   } else {
     choices.all(next => @staff_can_win(procedure, next))
   }
 
   @verdicts[position] = verdict
   verdict
+}
+
+// Once all is quiet, staff can wait as long as it takes for a task to end, since nature has just
+// had that very choice. With no task running, they'd be waiting forever.
+fn Solver.is_safe(edit self, procedure: Procedure, position: Position, move: Move) -> Bool {
+  if move == :let_a_minute_pass and is_quiet(procedure, position) {
+    return not running_tasks(procedure, position).is_empty()
+  }
+
+  @staff_can_win(procedure, position.after(move))
 }
 
 pub fn is_winnable(procedure: Procedure) -> Bool {

@@ -170,6 +170,13 @@ fn reachable(
     if position.is_over() { continue }
     var next = game.natures_choices(procedure, position)
     if next.is_empty() { next = moves(position).map(move => position.after(move)) }
+
+    // Once all is quiet, waiting leads nowhere new, and is only a way forward if a task is running.
+    if game.is_quiet(procedure, position) and next.any(other => other.now > position.now) {
+      next.retain(other => other.now == position.now)
+      if not game.running_tasks(procedure, position).is_empty() { next.push(position) }
+    }
+
     if next.is_empty() { panic("stuck at {position} in {procedure}") }
     pending.append(next)
   }
@@ -615,4 +622,36 @@ test "a plan with waivers meets every other line, whenever a waived task ends" {
   }
 
   expect plans > 150 and with_open_task > 20
+}
+
+test "a plan with waivers allows just the winning schedules, however long a waived task takes" {
+  set_time_limit(120s)
+  var rng = random.new(1), plans = 0
+  for seed in 0..1_000 {
+    shift = shifts.with_waivers(seed, edit rng)
+    (real, first) = (shift.game, shift.position)
+    if first.times.count(time => time is none) > 4 { continue }  // There'd be too many schedules.
+    sheet = (ask(shift.procedure, first) catch waiver.Refusal(_) { continue }).sheet else continue
+    var solver = Solver.new()
+    winning = endings_among(
+      reachable(
+        real,
+        first,
+        position => game.staff_moves(real, position)
+          .filter(move => solver.staff_can_win(real, position.after(move))),
+      )
+    )
+    allowed = endings_among(reachable(real, first, position => sheet.allowed_moves(real, position)))
+    expect (seed, first, allowed) == (seed, first, winning)
+    for event, (earliest, latest) in sheet.windows {
+      if first.times[event] is not none { continue }
+      times = winning.filter_map(ending => ending[event])
+      expect times.min() == earliest and (latest is none or times.max() == latest)
+      expect (sheet.tasks[event] is not none) == game.is_observed(real, event)
+    }
+
+    plans += 1
+  }
+
+  expect plans > 300
 }

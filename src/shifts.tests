@@ -4,6 +4,7 @@ import ./game { Position, Times }
 import ./logbook { Logbook }
 import ./procedure { Procedure, start }
 import ./samples
+import ./waiver
 
 // Writes the log as staff would, and reads it.
 pub fn log_at(position: Position, procedure: Procedure) -> Logbook {
@@ -59,4 +60,23 @@ pub fn has_overdue(procedure: Procedure, position: Position) -> Bool {
       and position.times[task.from] is some(began)
       and position.now - began > task.longest
   )
+}
+
+// `game` is what staff really face: every task, and the gaps that are neither waived nor missed.
+pub data WaivedShift { procedure: Procedure, game: Procedure, position: Position }
+
+// Most deadlines are waived, so that staff can often afford to wait for a waived task.
+pub fn with_waivers(seed: Int, edit rng: random.Rng) -> WaivedShift {
+  written = samples.parsed(samples.small_source(seed))
+  lines = written.tasks.map(task => task.line).filter(_ => rng.chance(0.6))
+    + written.gaps
+      .filter(gap => rng.chance(if gap.from == start { 0.8 } else { 0.1 }))
+      .map(gap => gap.line)
+  position = if rng.chance(0.4) { game.opening(written) } else { any_position(written, edit rng) }
+  procedure = waiver.apply(written, lines)
+  WaivedShift {
+    procedure,
+    game: Procedure { ..without_missed(procedure, position), tasks: written.tasks },
+    position,
+  }
 }
