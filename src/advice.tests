@@ -150,7 +150,7 @@ fn numbers_after(prefix: Str, text: Str) -> List<Int> {
 fn can_meet(lines: [Int], procedure: Procedure, position: Position) -> Bool {
   kept = procedure.only_lines(Set.of(lines))
   horizon = kept.gaps.sum(gap => max(max(gap.least, -(gap.most else 0)), 0))
-    + kept.tasks.sum(task => task.longest)
+    + kept.tasks.sum(task => task.slow_length())
   var bounded = copy kept
   for event in 1..kept.names.size {
     most = position.now + if is_named(event, lines, procedure) { horizon } else { 0 }

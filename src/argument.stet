@@ -34,7 +34,7 @@ pub data Step { fact: Fact, reason: Reason }
 spec fn Fact.holds_in(self, procedure: Procedure, run: Run) -> Bool {
   is_kept = run.time(@to) - run.time(@from) <= @at_most
   id = @slow_task else return is_kept
-  procedure.tasks.get(id) is some(task) and (is_kept or run.length(task) != task.longest)
+  procedure.tasks.get(id) is some(task) and (is_kept or run.length(task) != task.slow_length())
 }
 
 spec fn Fact.holds(self, procedure: Procedure, strategy: Strategy) -> Bool {
@@ -75,11 +75,11 @@ pub fn conclusion(procedure: Procedure, earlier: [Step], reason: Reason) -> Fact
     }
     :task_longest(id) => {
       task = try procedure.tasks.get(id)
-      Fact { from: task.from, to: task.to, at_most: task.longest }
+      Fact { from: task.from, to: task.to, at_most: try task.longest }
     }
     :task_is_slow(id) => {
       task = try procedure.tasks.get(id)
-      Fact { from: task.to, to: task.from, at_most: -task.longest, slow_task: id }
+      Fact { from: task.to, to: task.from, at_most: -task.slow_length(), slow_task: id }
     }
     :chain(links) => joined(earlier, links)
     :may_end_early(id, premise) =>

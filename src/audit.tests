@@ -112,3 +112,16 @@ test "a plan that only works if a task is quick, or if its end is foreseen, is r
   expect not passes_with([flight], c, [:after(a, 0, 9), :wait(flight_task, 10)])
   expect passes_with([flight], c, [:after(a, 0, 10), :wait(flight_task, 10)])
 }
+
+test "a plan can't give up waiting for a task with no longest time, or close its window" {
+  procedure = samples.open_ended_with(["gap b -> c: at least -4"])
+  var entries = (entries_for(procedure) else panic("c can wait")).sorted_by(entry => entry.event)
+  expect check(procedure, entries) is not none
+  match each(0..3) {
+    0 => entries[c - 1].timing = :chosen([:wait(procedure.tasks[0], 999_999_999)])
+    1 => entries[c - 1].latest = 999_999_999
+    else => entries[b - 1].latest = 999_999_999
+  }
+
+  expect check(procedure, entries) is none
+}

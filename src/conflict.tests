@@ -34,7 +34,7 @@ test "one line can be a conflict, since nothing comes before the start" {
 // all that can hold one back, and one that no line mentions may as well happen at once.
 fn is_winnable_in_time(procedure: Procedure) -> Bool {
   horizon = procedure.gaps.sum(gap => max(max(gap.least, -(gap.most else 0)), 0))
-    + procedure.tasks.sum(task => task.longest)
+    + procedure.tasks.sum(task => task.slow_length())
   var bounded = procedure
   for event in 1..procedure.names.size {
     is_timed = procedure.gaps.any(gap => gap.from == event or gap.to == event)

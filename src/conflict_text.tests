@@ -42,7 +42,7 @@ fn read_fact(procedure: Procedure, words: [Str]) -> Fact {
 fn is_on_line(fact: Fact, procedure: Procedure, line: Int) -> Bool {
   if fact.slow_task is some(id) {
     task = procedure.tasks[id]
-    return task.line == line and is_end_of_range(fact, task.from, task.to, task.longest, none)
+    return task.line == line and is_end_of_range(fact, task.from, task.to, task.slow_length(), none)
   }
 
   procedure.gaps.any(
@@ -50,7 +50,7 @@ fn is_on_line(fact: Fact, procedure: Procedure, line: Int) -> Bool {
   )
     or procedure.tasks.any(
       task => task.line == line
-        and is_end_of_range(fact, task.from, task.to, task.shortest, task.longest)
+        and is_end_of_range(fact, task.from, task.to, task.shortest, task.slow_length())
     )
 }
 
@@ -68,7 +68,7 @@ fn follows_from(fact: Fact, words: [Str], procedure: Procedure, earlier: [Fact])
       task = procedure.task_ending_at(named(procedure, end)) else return false
       premise.from == task.to
         and number(n) == task.shortest
-        and task.shortest < task.longest
+        and task.shortest < task.slow_length()
         and fact == Fact { ..premise, from: task.from, at_most: premise.at_most + number(n) }
     }
     ["from", step, "staff", "can't", "know", ..] => {

@@ -33,9 +33,7 @@ pub spec fn can_be_met(gap: Gap, log: Logbook) -> Bool {
 }
 
 pub spec fn unfinished_are_in_range(run: Run, procedure: Procedure, log: Logbook) -> Bool {
-  every task in procedure.tasks {
-    log.has_happened(task.to) or task.shortest <= run.length(task) <= task.longest
-  }
+  every task in procedure.tasks { log.has_happened(task.to) or run.is_in_range(task) }
 }
 
 pub spec fn meets_all_but_missed(run: Run, procedure: Procedure, log: Logbook) -> Bool {
@@ -44,9 +42,7 @@ pub spec fn meets_all_but_missed(run: Run, procedure: Procedure, log: Logbook) -
 
 pub spec fn breaks_line(run: Run, procedure: Procedure, line: Int) -> Bool {
   (any gap in procedure.gaps { gap.line == line and not run.meets(gap) })
-    or any task in procedure.tasks {
-      task.line == line and not (task.shortest <= run.length(task) <= task.longest)
-    }
+    or any task in procedure.tasks { task.line == line and not run.is_in_range(task) }
 }
 
 // The run of just these events, with its minutes counted from now, and its start moved there.

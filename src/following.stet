@@ -56,8 +56,7 @@ pub spec fn lines_of(entry: Entry) -> [Instruction] {
 
 // Returns whether the run begins at minute 0, and each task takes a time in the procedure's range.
 pub spec fn is_possible(run: Run, procedure: Procedure) -> Bool {
-  run.time(start) == 0
-    and every task in procedure.tasks { task.shortest <= run.length(task) <= task.longest }
+  run.time(start) == 0 and every task in procedure.tasks { run.is_in_range(task) }
 }
 
 pub spec fn follows(run: Run, procedure: Procedure, entries: [Entry]) -> Bool {
@@ -93,7 +92,7 @@ pub spec fn has_lengths(run: Run, procedure: Procedure, lengths: [Int]) -> Bool 
 
 pub spec fn are_in_range(lengths: [Int], procedure: Procedure) -> Bool {
   every task in procedure.tasks {
-    lengths.get(task.to) is some(length) and task.shortest <= length <= task.longest
+    lengths.get(task.to) is some(length) and task.shortest <= length <= (task.longest else length)
   }
 }
 

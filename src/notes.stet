@@ -131,11 +131,12 @@ pub fn is_missed(gap: Gap, log: Logbook) -> Bool {
 pub fn is_overdue(task: Task, log: Logbook) -> Bool {
   log.time(task.from) is some(began)
     and not log.has_happened(task.to)
-    and log.now > began + task.longest
+    and task.longest is some(longest)
+    and log.now > began + longest
 }
 
 fn trouble(task: Task, log: Logbook) -> Kind? {
   if is_overdue(task, log) { return :overdue }
   length = (try log.time(task.to)) - (try log.time(task.from))
-  if task.shortest <= length <= task.longest { none } else { :out_of_range }
+  if task.shortest <= length <= (task.longest else length) { none } else { :out_of_range }
 }

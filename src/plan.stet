@@ -66,7 +66,7 @@ fn Planner.is_within(self, from: Event, to: Event, minutes: Int) -> Bool {
 
 // The end of a task that takes no time is never an anchor. Its beginning does as well, and mustn't
 // be left waiting for it.
-fn Planner.can_anchor(self, event: Event) -> Bool { @causes[event]?.longest != 0 }
+fn Planner.can_anchor(self, event: Event) -> Bool { @causes[event]?.slow_length() != 0 }
 
 // Returns whether the event is to wait for the anchor. Of events that always share a minute, one
 // has to lead, or each would wait for the other. It's the one that staff can't choose, if any.
@@ -122,6 +122,12 @@ fn Planner.upper_limits(self, event: Event) -> List<Offset> {
   }
 
   @essential(limits, (kept, other) => @is_no_later(kept, other))
+    .filter(limit => not @is_met_by_beginning(limit, event))
+}
+
+// A waived task may take no time, but that needs no word to an event that it can't begin without.
+fn Planner.is_met_by_beginning(self, limit: Offset, event: Event) -> Bool {
+  @causes[limit.anchor] is some(task) and task.is_waived() and @is_within(task.from, event, 0)
 }
 
 fn Planner.is_no_later(self, first: Offset, second: Offset) -> Bool {
@@ -150,7 +156,8 @@ fn Planner.essential(
 fn Planner.waits(self, event: Event, lower: [Offset]) -> List<Instruction> {
   var waits = List<Instruction>()
   for id, task in @procedure.tasks {
-    minutes = min(@bounds.wait(event, id) else continue, task.longest)
+    longest = task.longest else continue  // A waived task's end is among the lower limits instead.
+    minutes = min(@bounds.wait(event, id) else continue, longest)
     is_implied = minutes <= task.shortest
       or lower.any(
         limit => @bounds.wait(limit.anchor, id) is some(waited)

@@ -58,3 +58,9 @@ test "of events that share a minute, the observed one leads" {
 test "an event doesn't wait for a task of its own that takes no time" {
   expect instructions_for(b, ["observe b -> a: exactly 0"]).is_empty()
 }
+
+test "what comes before a task with no longest time is told nothing about its end" {
+  procedure = samples.open_ended_with(["gap d -> a: at least 0", "observe b -> c: at most 10"])
+  timings = make(procedure, tightening.tighten(procedure)).map(entry => (entry.event, entry.timing))
+  expect timings[..2] == [(d, :chosen([])), (a, :chosen([:after(d, 0, none)]))]
+}

@@ -30,10 +30,11 @@ fn lower_limits(line: Instruction, event: Event) -> List<Limit> {
     :after(anchor, least, _) => [Limit { from: event, to: anchor, at_most: -least }]
     :within(_, _) => []
     // Either the task has ended, or it has run this long and has only so long to go.
-    :wait(task, minutes) => [
-      Limit { from: event, to: task.from, at_most: -min(minutes, task.shortest) },
-      Limit { from: event, to: task.to, at_most: max(task.longest - minutes, 0) },
-    ]
+    :wait(task, minutes) => {
+      begun = Limit { from: event, to: task.from, at_most: -min(minutes, task.shortest) }
+      longest = task.longest else return [begun]
+      [begun, Limit { from: event, to: task.to, at_most: max(longest - minutes, 0) }]
+    }
   }
 }
 
@@ -54,8 +55,12 @@ pub fn due(sheet: Sheet) -> List<Limit> {
     }
   }
 
-  var found =
-    sheet.procedure.tasks.map(task => Limit { from: task.from, to: task.to, at_most: task.longest })
+  var found = sheet.procedure.tasks.filter_map(task => Limit {
+    from: task.from,
+    to: task.to,
+    at_most: try task.longest,
+  })
+
   for event, lines in sheet.lines {
     found.append(lines.filter_map(line => upper_limit(line, event)))
   }

@@ -58,7 +58,8 @@ fn listing(checked: CheckedPlan, now: Minutes?, describe_task: fn(Task) -> Text)
 }
 
 fn observed(task: Task, names: [Text]) -> Text {
-  "observed, {span(task.shortest, task.longest)} after {names[task.from]}"
+  range = if task.longest is some(longest) { span(task.shortest, longest) } else { "any time" }
+  "observed, {range} after {names[task.from]}"
 }
 
 fn window(entry: Entry, origin: Minutes) -> Text {

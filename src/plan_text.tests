@@ -14,7 +14,7 @@ type Line =
   | not_after(anchor: Event, minutes: Int)
   | either(end: Event, beginning: Event, minutes: Int)
 
-type ShownTask { from: Event, shortest: Int, longest: Int }
+type ShownTask { from: Event, shortest: Int, longest: Int? }
 
 // Each event's window and instructions, and the task that it ends, as read from the text.
 type Sheet { windows: List<(Int, Int?)>, lines: List<List<Line>>, tasks: List<ShownTask?> }
@@ -89,6 +89,11 @@ fn read_task(procedure: Procedure, words: [Str]) -> ShownTask {
       from: named(procedure, name),
       shortest: whole(n),
       longest: whole(m),
+    }
+    ["any", "time", "after", name] => ShownTask {
+      from: named(procedure, name),
+      shortest: 0,
+      longest: none,
     }
     else => panic("{words} isn't a task")
   }
@@ -210,8 +215,8 @@ fn play_at_random(procedure: Procedure, sheet: Sheet, edit rng: random.Rng) {
   patience = rng.choice([0.0, 0.5, 0.95]) else panic("there are choices")
   lengths = procedure.tasks.map(task => match rng.below(3) {
     0 => task.shortest
-    1 => task.longest
-    else => rng.between(task.shortest, task.longest)
+    1 => task.slow_length()
+    else => rng.between(task.shortest, task.slow_length())
   })
 
   var position = game.opening(procedure)

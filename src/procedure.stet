@@ -18,9 +18,17 @@ pub type SignedMinutes = Int where -max_minutes <= it <= max_minutes
 pub data Gap { from: Event, to: Event, least: SignedMinutes, most: SignedMinutes?, line: Int }
 
 // A task begins at `from` and ends at `to`. Staff have no say in how long it takes, and only learn
-// that when it ends.
-pub data Task { from: Event, to: Event, shortest: Minutes, longest: Minutes, line: Int }
-  where shortest <= longest
+// that when it ends. Only a task whose range is waived has no `longest`.
+pub data Task { from: Event, to: Event, shortest: Minutes, longest: Minutes?, line: Int }
+  where shortest <= (longest else shortest)
+
+// This is longer than any chain of lines in a procedure that would fit in memory.
+const ages = 1_000_000_000_000_000_000
+
+// Returns how long the task is supposed to take when it's slow.
+pub fn Task.slow_length(self) -> Int { @longest else ages }
+
+pub fn Task.is_waived(self) -> Bool { @longest is none }
 
 // A line that staff have set aside. `task_end` is the event that it observed, if it was a task's.
 pub data Waiver { line: Int, task_end: Event? }

@@ -120,8 +120,7 @@ fn rest_of_task(task: Task, log: Logbook, ids: Map<Event, Event>) -> Task? {
   claim (result is none) == log.has_happened(task.to)
   claim every run: Run, later: Run {
     if continues(run, later, log, ids) and result is some(rest) {
-      (rest.shortest <= later.length(rest) <= rest.longest)
-        == (task.shortest <= run.length(task) <= task.longest)
+      later.is_in_range(rest) == run.is_in_range(task)
     }
   }
 
@@ -131,7 +130,7 @@ fn rest_of_task(task: Task, log: Logbook, ids: Map<Event, Event>) -> Task? {
     from: start,
     to: ids[task.to],
     shortest: time_until(began + task.shortest, log),
-    longest: began + task.longest - log.now,
+    longest: task.longest.map(longest => began + longest - log.now),
     line: task.line,
   }
 }

@@ -2,7 +2,7 @@
 import random
 import ./language
 import ./logbook { Logbook }
-import ./procedure { Procedure }
+import ./procedure { Procedure, Task }
 
 // The start is `s`, and the other events are `a` to `d`. The statements begin on line 3.
 pub fn source_with(statements: [Str]) -> Text { "start s\nevent a b c d\n{statements.join("\n")}" }
@@ -12,6 +12,13 @@ pub fn parsed(source: Str) -> Procedure {
 }
 
 pub fn procedure_with(statements: [Str]) -> Procedure { parsed(source_with(statements)) }
+
+// It has a task from `a` to `b` that may take any time, as well as these statements.
+pub fn open_ended_with(statements: [Str]) -> Procedure {
+  var procedure = procedure_with(statements)
+  procedure.tasks.push(Task { from: 1, to: 2, shortest: 0, longest: none, line: 0 })
+  procedure
+}
 
 pub fn log_of(source: Str, procedure: Procedure, now: Int) -> Logbook {
   logbook.parse(source, procedure, now) catch e { panic("{e}") }

@@ -58,7 +58,8 @@ pub fn has_overdue(procedure: Procedure, position: Position) -> Bool {
   procedure.tasks.any(
     task => position.times[task.to] is none
       and position.times[task.from] is some(began)
-      and position.now - began > task.longest
+      and task.longest is some(longest)
+      and position.now - began > longest
   )
 }
 

@@ -17,10 +17,15 @@ pub spec fn Run.meets(self, gap: Gap) -> Bool {
   length >= gap.least and (if gap.most is some(most) { length <= most } else { true })
 }
 
+pub spec fn Run.is_in_range(self, task: Task) -> Bool {
+  length = @length(task)
+  length >= task.shortest and (if task.longest is some(longest) { length <= longest } else { true })
+}
+
 pub spec fn Run.succeeds_at(self, procedure: Procedure) -> Bool {
   (every event in 0..procedure.names.size { @time(event) >= @time(start) })
     and (every gap in procedure.gaps { @meets(gap) })
-    and (every task in procedure.tasks { task.shortest <= @length(task) <= task.longest })
+    and (every task in procedure.tasks { @is_in_range(task) })
 }
 
 // Two runs in which only this task's length differs can't differ until it ends in one of them.
@@ -40,12 +45,13 @@ pub spec fn Strategy.copes(self, procedure: Procedure, run: Run, task: Task, len
   }
 }
 
-// This only asks about each task's two extremes. Whatever defeats these strategies therefore also
-// defeats those that cope with every length.
+// This only asks about each task's two extremes, or if it has no longest, one very long time.
+// Whatever defeats these strategies therefore also defeats those that cope with every length.
 pub spec fn Strategy.always_succeeds(self, procedure: Procedure) -> Bool {
   @runs.size > 0 and (every run in @runs { run.succeeds_at(procedure) }) and every run in @runs {
     every task in procedure.tasks {
-      @copes(procedure, run, task, task.shortest) and @copes(procedure, run, task, task.longest)
+      @copes(procedure, run, task, task.shortest)
+        and @copes(procedure, run, task, task.slow_length())
     }
   }
 }

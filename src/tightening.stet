@@ -1,7 +1,7 @@
 // Decides whether a procedure is dynamically controllable, by applying the rules in argument.stet
 // until they add nothing or reach something impossible.
 import ./argument { Fact, Reason, Step, StepId, TaskId }
-import ./procedure { Event, Procedure, start }
+import ./procedure { Event, Gap, Procedure, start }
 
 // The steps end with an impossible fact. They include some that it doesn't rest on.
 pub data Defeated { steps: List<Step> }
@@ -27,6 +27,8 @@ pub fn tighten(procedure: Procedure) -> Bounds {
 
     if bounds.steps.size == known { break }
   }
+
+  bounds.wait_for_waived_tasks(procedure)
 
   // The rules reach something impossible whenever a range would be narrowed. This doesn't rely on
   // it.
@@ -69,7 +71,7 @@ fn Bounds.column(self, fact: Fact) -> Int {
 fn Bounds.add_given_facts(edit self) {
   for id in 0..@procedure.tasks.size {
     @add(:task_shortest(id))
-    @add(:task_longest(id))
+    if not @procedure.tasks[id].is_waived() { @add(:task_longest(id)) }
     @add(:task_is_slow(id))
   }
 
@@ -112,6 +114,19 @@ fn Bounds.allow_for_early_end(edit self, id: TaskId) {
     premise = @fact_at(end, column) else continue
     if argument.allowing_early_end(@procedure, id, premise) is some(fact) and @is_tighter(fact) {
       @add(:may_end_early(id, @join(@links(end, column))))
+    }
+  }
+}
+
+// A wait for a waived task never runs out, so it amounts to a gap from that task's end. The rules
+// have already drawn all that follows from the wait, so the gap can't bring a defeat.
+fn Bounds.wait_for_waived_tasks(edit self, procedure: Procedure) {
+  for id, task in procedure.tasks {
+    if not task.is_waived() { continue }
+    for event in 0..@rows.size {
+      if @wait(event, id) is none or not beats(0, @rows[event][task.to]) { continue }
+      @procedure.gaps.push(Gap { from: task.to, to: event, least: 0, most: none, line: task.line })
+      @add(:gap_least(@procedure.gaps.size - 1))
     }
   }
 }

@@ -71,6 +71,14 @@ test "a contradiction of one minute is found at once among huge ranges" {
   expect is_controllable(["observe a -> b: 1 to 999999999", "gap c -> b: 1 to 999999999"])
 }
 
+test "a task with no longest time is waited for, however loose the gaps that lead to it" {
+  loose = ["gap b -> d: at least -999999999", "gap d -> c: at least -999999999"]
+  bounds = tighten(samples.open_ended_with(loose))
+  expect bounds.at_most(c, b) == 0 and bounds.at_most(a, b) is none
+  limit = each("deadline c: 999999999", "gap c -> a: at least -999999999", "gap a -> b: at least 1")
+  expect not passes(samples.open_ended_with([loose[0], loose[1], limit]))
+}
+
 test "the verdict is that of playing out every strategy" {
   set_time_limit(120s)
   var winnable = 0
@@ -94,7 +102,8 @@ test "huge ranges that nearly tie are settled in few steps" {
     all = samples.parsed(samples.overcrowded_source(seed))
     var procedure = Procedure { names: all.names }
     for task in all.tasks {
-      (shortest, longest) = (task.shortest * 50_000_000, task.longest * 50_000_000 + rng.below(3))
+      (shortest, longest) =
+        (task.shortest * 50_000_000, task.slow_length() * 50_000_000 + rng.below(3))
       procedure.tasks.push(Task { ..task, shortest, longest })
     }
 
