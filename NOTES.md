@@ -1,7 +1,7 @@
 # Notes
 
 ## Open questions about the spec
-- What should waiving an `observe` line do while its task is unfinished? The ticket treats the line as blank, which leaves staff to time the task's end, as in `burst: do from minute 30 to 165`. That narrows an observed range to make a plan pass, against SPEC.md and rule 3. So I refuse the waiver (exit 2) if the plan would put any limit or instruction on that end. Otherwise the answer is the ticket's, even though it lists the end as `do at minute 141 or later`, and as ready. Should such an end be worded as `expect`?
+None.
 
 ## Rules that must always hold
 1. If I follow a printed plan, I meet every gap and deadline that I didn't waive, however long the observed tasks take, and its instructions never leave me stuck.
@@ -17,6 +17,8 @@
 11. What the log says is fact, even if it broke the plan. Every other event happens now or later, and a running task may end at any minute that's left in its range, including this one.
 12. No line is ever set aside without a note that says so.
 13. An event that a line, or a chain of lines that each order two events, puts at or after a running task's end is never ready before I've logged that end.
+14. If I follow a plan, and unwaived tasks keep to their ranges, I'm never stuck, and I meet every line that wasn't waived or missed, however soon or late a waived task ends after it begins.
+15. A task's waiver is refused only if no strategy could be sure of those lines, whatever order the names were declared in.
 
 ## Other rules
 - Staff may act in the minute in which they see a task end. Where a reaction takes time, the procedure has to say so with a gap.
@@ -36,3 +38,5 @@
 - A log's entry is quoted as a procedure's line is: without its comment, and with one space between words.
 - "Taken alone" means with no other line to keep to, not even an `observe`. A deadline that's only at risk isn't `Missed:`, and it's for staff to decide whether to waive it.
 - A waived line's number is written as a conflict quotes it, so `06` and `+6` are refused.
+- A refused waiver has no line to spare in the sense that a conflict hasn't: blanking any one would end it. So it may quote an `observe` line, though waiving that wouldn't help. If it takes several waived tasks to defeat staff, it names the first.
+- An event that has to come at or before a waived task's beginning gets no instruction about that task's end.

@@ -1,6 +1,5 @@
 // Says what to do next, given a procedure and the log of what has happened.
 import ./audit
-import ./conflict
 import ./day { is_safe_to_follow }
 import ./logbook { Logbook }
 import ./notes
@@ -16,18 +15,16 @@ import ./waiver
 // The day is on track if no line was missed, and staff can be sure of meeting the rest.
 pub data Advice { is_on_track: Bool, text: Text }
 
-// Fails if the plan would rest on when a waived task ends.
+// Fails if every plan would rest on when a waived task ends.
 pub fn give(procedure: Procedure, log: Logbook) -> Advice {
   claim if succeeds { notes.announces_waivers(result.text, procedure) }
   claim before plan_text.render_rest(checked, now, _, events) {
     now == log.now and is_safe_to_follow(checked.entries, events, procedure, log)
   }
 
-  // Each waived task that's still to end is known to the plan, which leaves it free.
-  claim before plan_text.render_rest(checked, _, _, events) {
-    waiver.leaves_tasks_free(checked.entries, checked.procedure) and every id in 1..events.size {
-      if procedure.waives_task_ending_at(events[id]) { checked.procedure.waives_task_ending_at(id) }
-    }
+  // A waiver is only refused if what's left defeats every strategy.
+  claim succeeds or any remainder.of(whole, known) returned rest {
+    identical(whole, procedure) and identical(known, log) and is_hopeless(rest.procedure)
   }
 
   // Staff are only told of a conflict if what's left defeats every strategy.
@@ -59,7 +56,7 @@ fn look_ahead(procedure: Procedure, log: Logbook) -> Advice {
 fn plan_the_rest(whole: Procedure, log: Logbook) -> Advice {
   rest = remainder.of(whole, log)
   bounds = tightening.tighten(rest.procedure) catch e {
-    lines = conflict.isolate(rest.procedure, e.steps).culprits.lines()
+    lines = waiver.conflict_if_blank(rest.procedure, e.steps).culprits.lines()
     return Advice {
       is_on_track: false,
       text: describe_conflict(whole.only_lines(Set.of(lines)), log),
@@ -68,7 +65,6 @@ fn plan_the_rest(whole: Procedure, log: Logbook) -> Advice {
 
   entries = ordering.hold_back(plan.make(rest.procedure, bounds), rest.events, whole, log)
   checked = audit.check(rest.procedure, entries) else panic("a plan failed its check")
-  waiver.check_plan(entries, rest.procedure)
   var text = "keep to every line below, and every remaining gap and deadline will be met.\n\n"
   text.add(plan_text.render_rest(checked, log.now, whole, rest.events))
   Advice { is_on_track: true, text }

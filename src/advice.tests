@@ -29,20 +29,44 @@ test "a waived line that's already broken doesn't put the day off track" {
   }
 }
 
+fn refusal_for(statements: [Str], log: Str, waived: [Int]) -> Text {
+  _ = advice_for(statements, log, 1, waived) catch e { return "{e}" }
+  "accepted"
+}
+
 test "a waiver never has staff time the end of a task" {
   limit = each(
     "deadline c: 8",
     "gap s -> c: at least 7",
-    "gap c -> d: -2 to 2",
-    "gap d -> c: at least 0",
+    "gap d -> c: at least 2",
     "observe c -> d: 1 to 2\ndeadline d: 30",
   )
-  expect advice_for(["observe a -> c: 5 to 9", limit], each("", "a at 0"), 1, [
-    3,
-  ]) fails waiver.Refusal {
-    message: "line 3 is a task that hasn't ended, and a plan without it would have staff time c, "
-      + "which they can only observe",
+  text = refusal_for(["observe a -> c: 5 to 9", limit], "a at 0", [3])
+  expect text.starts_with("--waive: line 3 is a task that hasn't ended")
+  expect numbers_after("  line ", text) == [4, 5][..limit.lines().size]
+  if limit.contains("deadline") {
+    expect refusal_for(["observe a -> c: 5 to 9", limit], "", [3]) == text
   }
+}
+
+test "staff may wait for a waived task, or react to it" {
+  (limit, instruction) = each(
+    ("gap c -> d: -2 to 2", "0 to 2 minutes after c"),
+    ("gap d -> c: at least 0", "if c happens first, at once"),
+  )
+  expect advice_for(["observe a -> c: 5 to 9", limit], each("", "a at 0"), 1, [3]).text
+    .contains("d: do at minute 1 or later\n  {instruction}\n")
+}
+
+test "a waived task that mustn't end too soon is begun late enough" {
+  expect advice_for(["observe a -> c: 5 to 9", "gap s -> c: at least 7"], "", 1, [3]).text
+    .contains("a: do at minute 7 or later\nc: expect at minute 7 or later\n")
+}
+
+test "a refusal names a waived task that's to blame" {
+  statements = ["observe a -> b: 5 to 9", "observe b -> c: 5 to 9", "deadline c: 30"]
+  text = refusal_for(statements, each("", "a at 0"), [3, 4])
+  expect text.starts_with("--waive: line 4 ") and text.ends_with(":\n  line 5: deadline c: 30")
 }
 
 test "a task may be waived if it has ended, or if the plan holds whenever it ends" {
@@ -53,7 +77,7 @@ test "a task may be waived if it has ended, or if the plan holds whenever it end
   // The deadline no longer limits the overdue task once it's waived too, or missed.
   for (now, waived) in [(10, [3, 5]), (12, [3, 3])] {
     text = advice_for(statements, "a at 0", now, waived).text
-    expect text.contains("b: do at minute {now} or later\n")
+    expect text.contains("b: expect at minute {now} or later\n")
     expect text.contains("c: do at minute {now} or later\n  0 to 2 minutes after b\n")
   }
 }
@@ -196,9 +220,9 @@ test "the game agrees on what's missed or overdue, and a conflict has no line to
 }
 
 // Leaves out every other line that isn't waived.
-fn can_wait_with(lines: [Int], shift: shifts.WaivedShift, waived: [Int]) -> Bool {
+fn can_wait_with(lines: [Int], shift: shifts.WaivedShift) -> Bool {
   var solver = Solver.new()
-  solver.staff_can_win(shift.game.only_lines(Set.of(lines + waived)), shift.position)
+  solver.staff_can_win(shift.game.only_lines(Set.of(lines + shift.game.waivers)), shift.position)
 }
 
 test "a waiver is refused just when staff can't win, and its message has no line to spare" {
@@ -206,14 +230,12 @@ test "a waiver is refused just when staff can't win, and its message has no line
   var rng = random.new(1), plans = 0, refusals = 0
   for seed in 0..2_000 {
     shift = shifts.with_waivers(seed, edit rng)
-    waived = shift.procedure.waivers.map(given => given.line)
     given = give(shift.procedure, shifts.log_at(shift.position, shift.game)) catch e {
       quoted = numbers_after("  line ", "{e}")
-      expect quoted.all(line => not waived.has(line))
-      expect (seed, can_wait_with(quoted, shift, waived)) == (seed, false)
+      expect quoted.all(line => not shift.game.waivers.has(line))
+      expect (seed, can_wait_with(quoted, shift)) == (seed, false)
       for dropped in quoted {
-        expect (seed, can_wait_with(quoted.filter(line => line != dropped), shift, waived))
-          == (seed, true)
+        expect (seed, can_wait_with(quoted.filter(line => line != dropped), shift)) == (seed, true)
       }
 
       refusals += 1
@@ -221,7 +243,7 @@ test "a waiver is refused just when staff can't win, and its message has no line
     }
 
     if not given.text.contains(promise) { continue }
-    expect (seed, can_wait_with(shift.game.lines(), shift, waived)) == (seed, true)
+    expect (seed, can_wait_with(shift.game.lines(), shift)) == (seed, true)
     plans += 1
   }
 

@@ -17,24 +17,33 @@ pub fn isolate(procedure: Procedure, steps: [Step]) -> Conflict {
   claim identical(result.culprits.statements, procedure.statements)
   claim is_hopeless(procedure)
 
-  // The first `needed` suspects are in every conflict among them, so they stay in front.
-  var suspects = lines_behind(procedure, steps), needed = 0
-  while needed < suspects.size {
-    others = procedure.only_lines(Set.of(suspects[..needed] + suspects[needed + 1..]))
-    if defeat(others) is some(shorter) {
-      suspects = lines_behind(others, shorter)
-    } else {
-      needed += 1
-    }
-  }
-
-  culprits = procedure.only_lines(Set.of(suspects))
+  // A waived task is there whichever lines are quoted, so the other lines are dropped first.
+  waived = procedure.tasks.filter(task => task.is_waived()).map(task => task.line)
+  unwaived = needed_among(lines_behind(procedure, steps), waived, procedure)
+  culprits = procedure.only_lines(Set.of(unwaived + needed_among(waived, unwaived, procedure)))
   explanation = trimmed(defeat(culprits) else panic("a defeat's own lines are defeated"))
   if not argument.refutes(culprits, explanation) { panic("a conflict's argument is unsound") }
   Conflict { culprits, steps: explanation }
 }
 
-fn defeat(procedure: Procedure) -> List<Step>? {
+// Returns those of the lines that a conflict needs, besides the given ones.
+fn needed_among(lines: [Int], given: [Int], procedure: Procedure) -> List<Int> {
+  // The first `needed` suspects are in every conflict among them, so they stay in front.
+  var suspects = lines.filter(line => not given.has(line)), needed = 0
+  while needed < suspects.size {
+    others = procedure.only_lines(Set.of(given + suspects[..needed] + suspects[needed + 1..]))
+    if defeat(others) is some(shorter) {
+      suspects = lines_behind(others, shorter).filter(line => not given.has(line))
+    } else {
+      needed += 1
+    }
+  }
+
+  suspects
+}
+
+// Returns none if the procedure has a plan.
+pub fn defeat(procedure: Procedure) -> List<Step>? {
   _ = tightening.tighten(procedure) catch e { return e.steps }
   none
 }

@@ -32,7 +32,7 @@ pub fn natures_choices(procedure: Procedure, position: Position) -> List<Positio
   for task in procedure.tasks {
     elapsed = position.now - (position.times[task.from] else continue)
     if position.times[task.to] is not none or position.still_running.has(task.to) { continue }
-    has_range = not is_waived(procedure, task.line)
+    has_range = not procedure.waivers.has(task.line)
     if has_range and elapsed < task.shortest { continue }
     ended = position.after(:act(task.to))
     if has_range and elapsed == task.longest { return [ended] }
@@ -40,10 +40,6 @@ pub fn natures_choices(procedure: Procedure, position: Position) -> List<Positio
   }
 
   []
-}
-
-fn is_waived(procedure: Procedure, line: Int) -> Bool {
-  procedure.waivers.any(waiver => waiver.line == line)
 }
 
 pub fn is_observed(procedure: Procedure, event: Event) -> Bool {
@@ -87,7 +83,7 @@ pub fn is_quiet(procedure: Procedure, position: Position) -> Bool {
       (none, some(_)) => false
       else => true
     })
-    and running_tasks(procedure, position).all(task => is_waived(procedure, task.line))
+    and running_tasks(procedure, position).all(task => procedure.waivers.has(task.line))
 }
 
 // Tries every line of play.

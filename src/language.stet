@@ -25,6 +25,7 @@ type Parser {
 }
   claim every _, event in @events { event < @procedure.names.size }
   claim every event, name in @procedure.names { @events.get(key_of(name)) == event }
+  claim every task in @procedure.tasks { not task.is_waived() }
 
 const byte_order_mark = "\u{feff}"
 
@@ -38,6 +39,7 @@ pub fn parse(source: [u8]) -> Procedure {
     has_statements_of(result, lines_in(source)) and drops_nothing(result) and is_as_written(result)
   }
 
+  claim if succeeds { not result.has_waived_task() }
   claim if succeeds { read_differently(result.names) }
 
   var parser = Parser {}

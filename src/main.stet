@@ -5,7 +5,6 @@ import io
 import system
 import ./advice
 import ./audit
-import ./conflict
 import ./conflict_text
 import ./language
 import ./logbook
@@ -77,9 +76,10 @@ spec fn is_read_from(procedure: Procedure, bytes: [u8]) -> Bool {
   has_statements_of(procedure, lines_in(bytes))
     and drops_nothing(procedure)
     and is_as_written(procedure)
+    and not procedure.has_waived_task()
 }
 
-// Fails if the plan would rest on when a waived task ends.
+// Fails if every plan would rest on when a waived task ends.
 fn check(procedure: Procedure) -> (Outcome, Text) {
   proved require is_as_written(procedure)
 
@@ -88,25 +88,25 @@ fn check(procedure: Procedure) -> (Outcome, Text) {
     result.0 == :controllable and result.1 == text and identical(checked.procedure, procedure)
   }
 
-  claim before plan_text.render(checked) { waiver.leaves_tasks_free(checked.entries, procedure) }
+  claim if fails { is_hopeless(procedure) }
 
   // The lines that are quoted are the procedure's, and what they say defeats every strategy.
-  claim fails or result.0 == :controllable or any conflict.isolate(_, _) returned found {
+  claim fails or result.0 == :controllable or any waiver.conflict_if_blank(_, _) returned found {
     culprits = found.culprits
     conflict_text.quotes(result.1, culprits)
       and identical(culprits.statements, procedure.statements)
       and is_as_written(culprits)
+      and not culprits.has_waived_task()
       and is_hopeless(culprits)
       and is_hopeless(procedure)
   }
 
   bounds = tightening.tighten(procedure) catch e {
-    return (:defeated, conflict_text.render(conflict.isolate(procedure, e.steps)))
+    return (:defeated, conflict_text.render(waiver.conflict_if_blank(procedure, e.steps)))
   }
 
   entries = plan.make(procedure, bounds)
   checked = audit.check(procedure, entries) else panic("a plan failed its check")
-  waiver.check_plan(entries, procedure)
   (:controllable, plan_text.render(checked))
 }
 
@@ -139,9 +139,18 @@ fn report(outcome: Outcome, message: Str) -> u8 {
   io.report(outcome.exit_code, "deadlines: {system.unquoted_line(message)}")
 }
 
+// This message has several lines, which `report` would join and cut short.
+fn refuse(refusal: waiver.Refusal) -> u8 {
+  io.print_error("deadlines: {refusal}")
+  Outcome.bad_input.exit_code
+}
+
 fn main() -> u8 {
   options = cli.read<Options>("deadlines", reject_repeats: true) catch e { return cli.report(e) }
-  (outcome, text) = answer(options) catch e { return report(:bad_input, "{e}") }
+  (outcome, text) = answer(options) catch e {
+    return if e is waiver.Refusal(refusal) { refuse(refusal) } else { report(:bad_input, "{e}") }
+  }
+
   io.write_stdout(text) catch e { return report(:lost_output, "the output is incomplete: {e}") }
   outcome.exit_code
 }

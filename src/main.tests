@@ -1,6 +1,7 @@
 // These tests run the real main on a simulated machine.
 import random
 import server/scenarios { CommandResult, run_command, start_command, write_file }
+import ./game
 import ./samples { source_with }
 import ./shifts
 
@@ -547,10 +548,8 @@ test "a waiver never hides a mistake in the log" with scenarios {
 }
 
 test "waiving the flight doesn't let a plan choose when the balloon bursts" with scenarios {
-  refusal = refused(
-    "--waive: line 4 is a task that hasn't ended, and a plan without it would have staff time "
-      + "burst, which they can only observe"
-  )
+  refusal =
+    refused_flight(4, ["line 5: gap burst -> report: -15 to 10", "line 6: deadline report: 150"])
   with_tool(() => {
     expect run_command("- --waive 4", input: flight) == refusal
     expect ask("release at 58", "58", more: "--waive 4") == refusal
@@ -678,13 +677,7 @@ fn with_waivers(blanked: CommandResult, source: Str, lines: [Int]) -> CommandRes
   CommandResult { ..blanked, stdout: "{heading}\n{body}" }
 }
 
-// Returns whether a printed plan has a limit or an instruction for the event.
-fn is_timed(name: Str, printed: Str, now: Int) -> Bool {
-  free = "\n{name}: do at minute {now} or later\n"
-  printed.contains("\n{name}: do ") and (not printed.contains(free) or printed.contains("{free} "))
-}
-
-test "the answer is that for blank lines, unless its plan would time a waived task" with scenarios {
+test "the answer is that for blank lines, unless it plans a waived task's end" with scenarios {
   set_time_limit(120s)
   var rng = random.new(1), answers = 0, refusals = 0
   with_tool(() => {
@@ -702,15 +695,24 @@ test "the answer is that for blank lines, unless its plan would time a waived ta
       }
 
       options = lines.reversed().map(line => "--waive {line}").join(" ")
-      for (command, now) in [("-", 0), ("- --log log.txt --now {position.now}", position.now)] {
+      for command in ["-", "- --log log.txt --now {position.now}"] {
         blanked = run_command(command, input: blanked_source)
         waived = run_command("{command} {options}", input: source)
         if written.tasks.any(
-          task => lines.has(task.line) and is_timed(written.names[task.to], blanked.stdout, now)
+          task => lines.has(task.line)
+            and blanked.stdout.contains("\n{written.names[task.to]}: do ")
         ) {
-          expect waived.exit_code == 2 and waived.stdout == ""
-          expect waived.stderr.starts_with("deadlines: --waive: line ")
-          refusals += 1
+          first = if command == "-" { game.opening(written) } else { position }
+          var solver = game.Solver.new()
+          if solver.staff_can_win(shifts.game_for(written, lines, first), first) {
+            expect waived.exit_code == blanked.exit_code and waived.stderr == ""
+            expect waived.stdout.contains("  observed, any time after ")
+            answers += 1
+          } else {
+            expect waived.exit_code == 2 and waived.stdout == ""
+            expect waived.stderr.starts_with("deadlines: --waive: line ")
+            refusals += 1
+          }
         } else {
           expect (seed, waived) == (seed, with_waivers(blanked, source, lines))
           answers += 1

@@ -55,7 +55,7 @@ pub fn find(procedure: Procedure, log: Logbook) -> List<Note> {
 pub fn of_waivers(procedure: Procedure) -> List<Note> {
   claim has_waivers_of(result, procedure)
 
-  procedure.waivers.map(waiver => Note { kind: :waived, line: waiver.line })
+  procedure.waivers.map(line => Note { kind: :waived, line })
 }
 
 // Words the notes, and puts them before the answer.

@@ -589,8 +589,6 @@ test "staff who ask after every move of a longer procedure may keep their plan o
   }
 }
 
-// The plan takes a waived task's end for the staff's own. In this game they only observe it, and it
-// may come well outside its range.
 test "a plan with waivers meets every other line, whenever a waived task ends" {
   set_time_limit(120s)
   var rng = random.new(1), plans = 0, with_open_task = 0
@@ -603,16 +601,7 @@ test "a plan with waivers meets every other line, whenever a waived task ends" {
     first = shifts.any_position(written, edit rng)
     reply = ask(procedure, first) catch waiver.Refusal(_) { continue }
     sheet = reply.sheet else continue
-    real = Procedure {
-      ..written,
-      gaps: shifts.without_missed(written, first).gaps.filter(gap => not lines.has(gap.line)),
-      tasks: written.tasks.map(task => if lines.has(task.line) {
-        Task { ..task, shortest: 0, longest: 8 }
-      } else {
-        task
-      }),
-    }
-
+    real = shifts.game_for(written, lines, first)
     for position in reachable(real, first, reached => sheet.allowed_moves(real, reached)) {
       if not rng.chance(0.05) { continue }
       again = ask(procedure, position)

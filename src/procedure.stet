@@ -30,15 +30,12 @@ pub fn Task.slow_length(self) -> Int { @longest else ages }
 
 pub fn Task.is_waived(self) -> Bool { @longest is none }
 
-// A line that staff have set aside. `task_end` is the event that it observed, if it was a task's.
-pub data Waiver { line: Int, task_end: Event? }
-
 pub data Procedure {
   names: List<Text> = [],
   gaps: List<Gap> = [],
   tasks: List<Task> = [],
   statements: Map<Int, Text> = Map(),  // what's written on each line, for quoting it
-  waivers: List<Waiver> = [],          // in line order
+  waivers: List<Int> = [],             // the lines that staff have set aside, in order
 }
 
 // Returns none for an event that staff control.
@@ -52,13 +49,9 @@ pub spec fn Procedure.uses_line(self, line: Int) -> Bool {
   (any gap in @gaps { gap.line == line }) or any task in @tasks { task.line == line }
 }
 
-pub spec fn Procedure.waives(self, line: Int) -> Bool {
-  any waiver in @waivers { waiver.line == line }
-}
+pub spec fn Procedure.waives(self, line: Int) -> Bool { @waivers.has(line) }
 
-pub spec fn Procedure.waives_task_ending_at(self, event: Event) -> Bool {
-  any waiver in @waivers { waiver.task_end == event }
-}
+pub fn Procedure.has_waived_task(self) -> Bool { @tasks.any(task => task.is_waived()) }
 
 // Returns the lines that have a gap or a task, in order.
 pub fn Procedure.lines(self) -> List<Int> {

@@ -4,7 +4,7 @@ import ./day { agrees_with_log, from_now, meets_all_but_missed, unfinished_are_i
 import ./following { is_possible }
 import ./logbook { Logbook }
 import ./notes { is_missed, is_overdue }
-import ./procedure { Event, Gap, Minutes, Procedure, Task, Waiver, start }
+import ./procedure { Event, Gap, Minutes, Procedure, Task, start }
 import ./strategy { Run }
 
 pub data Remainder {
@@ -34,18 +34,13 @@ pub fn of(whole: Procedure, log: Logbook) -> Remainder {
     }
   }
 
-  // It knows of each waived task that's still to end.
-  claim every id in 1..result.events.size {
-    if whole.waives_task_ending_at(result.events[id]) { result.procedure.waives_task_ending_at(id) }
-  }
-
   (events, ids) = renumber(whole, log)
   procedure = Procedure {
     names: events.map(event => whole.names[event]),
     gaps: whole.gaps.filter_map(gap => rest_of_gap(gap, log, ids)),
     tasks: whole.tasks.filter_map(task => rest_of_task(task, log, ids)),
     statements: whole.statements,
-    waivers: whole.waivers.map(waiver => rest_of_waiver(waiver, ids)),
+    waivers: whole.waivers,
   }
 
   Remainder { procedure, events }
@@ -133,12 +128,6 @@ fn rest_of_task(task: Task, log: Logbook, ids: Map<Event, Event>) -> Task? {
     longest: task.longest.map(longest => began + longest - log.now),
     line: task.line,
   }
-}
-
-// A waived task that has ended has no end to come.
-fn rest_of_waiver(waiver: Waiver, ids: Map<Event, Event>) -> Waiver {
-  end = waiver.task_end else return waiver
-  Waiver { ..waiver, task_end: ids.get(end) }
 }
 
 // There's no time left to wait for a minute that has come.

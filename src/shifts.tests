@@ -63,7 +63,12 @@ pub fn has_overdue(procedure: Procedure, position: Position) -> Bool {
   )
 }
 
-// `game` is what staff really face: every task, and the gaps that are neither waived nor missed.
+// Returns what staff really face: every task, and the gaps that are neither waived nor missed.
+pub fn game_for(written: Procedure, waived: [Int], position: Position) -> Procedure {
+  gaps = without_missed(written, position).gaps.filter(gap => not waived.has(gap.line))
+  Procedure { ..written, gaps, waivers: waived }
+}
+
 pub data WaivedShift { procedure: Procedure, game: Procedure, position: Position }
 
 // Most deadlines are waived, so that staff can often afford to wait for a waived task.
@@ -74,10 +79,9 @@ pub fn with_waivers(seed: Int, edit rng: random.Rng) -> WaivedShift {
       .filter(gap => rng.chance(if gap.from == start { 0.8 } else { 0.1 }))
       .map(gap => gap.line)
   position = if rng.chance(0.4) { game.opening(written) } else { any_position(written, edit rng) }
-  procedure = waiver.apply(written, lines)
   WaivedShift {
-    procedure,
-    game: Procedure { ..without_missed(procedure, position), tasks: written.tasks },
+    procedure: waiver.apply(written, lines),
+    game: game_for(written, lines, position),
     position,
   }
 }

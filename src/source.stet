@@ -101,7 +101,8 @@ pub spec fn read_differently(names: [Text]) -> Bool {
   }
 }
 
-// Returns whether each gap and task has the events and the range that are written on its line.
+// Returns whether each gap and task has the events and the range that are written on its line. That
+// leaves out a waived task.
 pub spec fn is_as_written(procedure: Procedure) -> Bool {
   names = procedure.names
   (every j in 0..names.size {
@@ -111,7 +112,9 @@ pub spec fn is_as_written(procedure: Procedure) -> Bool {
       procedure.statements.get(gap.line) is some(text) and says_gap(words_of(text), names, gap)
     })
     and every task in procedure.tasks {
-      procedure.statements.get(task.line) is some(text) and says_task(words_of(text), names, task)
+      task.is_waived()
+        or (procedure.statements.get(task.line) is some(text)
+          and says_task(words_of(text), names, task))
     }
 }
 
