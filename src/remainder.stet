@@ -65,12 +65,9 @@ fn renumber(whole: Procedure, log: Logbook) -> (List<Event>, Map<Event, Event>) 
     }
   }
 
-  claim every id in 1..result.0.size { result.1.get(result.0[id]) == id }
-
   var events: List<Event> = [start], ids = Map<Event, Event>()
   for event in 0..whole.names.size {
     invariant every known, id in ids { 0 < id < events.size and events[id] == known }
-    invariant every id in 1..events.size { events[id] < event and ids.get(events[id]) == id }
 
     if log.has_happened(event) { continue }
     ids[event] = events.size

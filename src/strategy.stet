@@ -61,14 +61,14 @@ pub spec fn is_hopeless(procedure: Procedure) -> Bool {
 }
 
 // The definition can be met, so being hopeless means something. Here staff act in the very minute
-// in which a task ends.
-pub proof fn reacting_is_a_strategy(procedure: Procedure) {
+// in which a task ends, whether or not it's waived.
+pub proof fn reacting_is_a_strategy(procedure: Procedure, task: Task) {
   require procedure.names.size == 3
-  require procedure.tasks == [Task { from: 0, to: 1, shortest: 5, longest: 9, line: 1 }]
+  require procedure.tasks == [task], task.from == 0, task.to == 1
   require procedure.gaps == [Gap { from: 1, to: 2, least: 0, most: 0, line: 2 }]
   claim not is_hopeless(procedure)
 
-  early = Run { times: [0, 5, 5] }
-  late = Run { times: [0, 9, 9] }
+  early = Run { times: [0, task.shortest, task.shortest] }
+  late = Run { times: [0, task.slow_length(), task.slow_length()] }
   prove Strategy { runs: [early, late] }.always_succeeds(procedure)
 }
