@@ -22,6 +22,12 @@ pub fn give(procedure: Procedure, log: Logbook) -> Advice {
     now == log.now and is_safe_to_follow(checked.entries, events, procedure, log)
   }
 
+  // Nothing is ready that the lines put at or after the end of a running task.
+  claim before plan_text.render_rest(checked, _, _, events) {
+    ordering.waits_for_ends(checked.entries, events, procedure, log)
+      and every event in 0..procedure.names.size { log.has_happened(event) or events.has(event) }
+  }
+
   // A waiver is only refused if what's left defeats every strategy.
   claim succeeds or any remainder.of(whole, known) returned rest {
     identical(whole, procedure) and identical(known, log) and is_hopeless(rest.procedure)

@@ -1,29 +1,29 @@
 // Keeps staff from going ahead of a task's end that isn't in the log. A plan counts on a task in
 // its last minute to end in that minute, so it has nothing wait for it. But that task may overrun.
-import graph
+part proofs/ordering
+
 import ./logbook { Logbook }
 import ./notes { is_missed }
-import ./plan { Entry, Instruction }
-import ./procedure { Event, Procedure }
+import ./plan { Entry }
+import ./procedure { Event, Gap, Procedure }
 import ./summary { is_ready }
 
 // Has each ready event wait for the running tasks' ends that the lines put it at or after. The
 // entries are a remainder's, and `events` has their places in `whole`.
 pub fn hold_back(entries: [Entry], events: [Event], whole: Procedure, log: Logbook) -> List<Entry> {
+  claim waits_for_ends(result, events, whole, log)
+
   next = successors(whole, log)
   followers = events.map(end => if ends_running_task(end, whole, log) {
-    graph.reachable([end], event => next[event])
+    followers_of(end, next)
   } else {
     Set<Event>()
   })
 
-  entries.map(entry => {
-    var held = entry
-    for end, later in followers {
-      if later.has(events[entry.event]) and is_ready(entry) { wait_for(end, edit held) }
-    }
-
-    held
+  entries.map(entry => if is_ready(entry) {
+    held(entry, events[entry.event], followers)
+  } else {
+    entry
   })
 }
 
@@ -35,6 +35,8 @@ fn ends_running_task(event: Event, procedure: Procedure, log: Logbook) -> Bool {
 // Lists the events that one line puts at or after each event. A remainder's lines wouldn't do,
 // since its start stands for every logged event, and would join chains that don't meet.
 fn successors(whole: Procedure, log: Logbook) -> List<List<Event>> {
+  claim has_every_link(result, whole, log)
+
   var next = List<List<Event>>.filled(whole.names.size, [])
   for task in whole.tasks { next[task.from].push(task.to) }
   for gap in whole.gaps {
@@ -46,10 +48,45 @@ fn successors(whole: Procedure, log: Logbook) -> List<List<Event>> {
   next
 }
 
-// The instructions stay in the order of their anchors.
-fn wait_for(end: Event, edit entry: Entry) {
-  if edit entry.timing is :chosen(instructions) {
+fn followers_of(end: Event, next: [List<Event>]) -> Set<Event> {
+  claim every chain: List<Event>, last: Event, whole: Procedure, log: Logbook {
+    if has_every_link(next, whole, log) and leads_to(chain, end, last, whole, log) {
+      result.has(last)
+    }
+  } by {
+    chain_stays_among(result, next, chain, chain.size - 1)
+  }
+
+  var found = Set.of([end]), pending: List<Event> = [end]
+  while pending.pop() is some(event) {
+    invariant found.has(end) and every first, later in next {
+      if found.has(first) and not pending.has(first) {
+        every second in later { found.has(second) }
+      }
+    }
+
+    pending.append(next[event].filter(later => not found.has(later)))
+    found.extend(next[event])
+  }
+
+  found
+}
+
+// `event` is the entry's place in the whole procedure. The instructions stay in the order of their
+// anchors.
+fn held(entry: Entry, event: Event, followers: [Set<Event>]) -> Entry {
+  claim result.event == entry.event
+  claim if is_ready(result) {
+    every later in followers { not later.has(event) }
+  }
+
+  :chosen(given) = entry.timing else return entry
+  var instructions = copy given
+  for end, later in followers {
+    if not later.has(event) { continue }
     at = instructions.find_where(other => other is :within(anchor, _) and anchor > end)
     instructions.insert(at else instructions.size, :after(end, 0, none))
   }
+
+  Entry { ..entry, timing: :chosen(instructions) }
 }

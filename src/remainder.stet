@@ -34,6 +34,8 @@ pub fn of(whole: Procedure, log: Logbook) -> Remainder {
     }
   }
 
+  claim every event in 0..whole.names.size { log.has_happened(event) or result.events.has(event) }
+
   (events, ids) = renumber(whole, log)
   procedure = Procedure {
     names: events.map(event => whole.names[event]),
@@ -64,6 +66,8 @@ fn renumber(whole: Procedure, log: Logbook) -> (List<Event>, Map<Event, Event>) 
       continues(run, later, log, result.1) and every id in 0..result.0.size { later.time(id) >= 0 }
     }
   }
+
+  claim every event in 0..whole.names.size { log.has_happened(event) or result.0.has(event) }
 
   var events: List<Event> = [start], ids = Map<Event, Event>()
   for event in 0..whole.names.size {
