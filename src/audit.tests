@@ -1,7 +1,9 @@
+import random
 import ./plan { Instruction }
 import ./procedure { Event, Task }
 import ./samples { procedure_with }
 import ./tightening
+import ./waiver
 
 const a: Event = 1
 const b: Event = 2
@@ -75,8 +77,12 @@ test "a wait that's a minute too short, or missing, is refused" {
 // A good plan that was refused would stop the program.
 test "the plan passes after each gap that can be added to a procedure" {
   set_time_limit(120s)
+  share_waived = each(0.0, 0.5)
+  var rng = random.new(1)
   for seed in 0..1_000 {
-    all = samples.parsed(samples.tied_source(seed))
+    written = samples.parsed(samples.tied_source(seed))
+    waived = written.tasks.map(task => task.line).filter(_ => rng.chance(share_waived))
+    all = waiver.apply(written, waived)
     var procedure = Procedure { ..all, gaps: [] }
     for gap in all.gaps {
       procedure.gaps.push(gap)

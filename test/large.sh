@@ -87,3 +87,16 @@ expect_line 'Ready now: begin401'
 test "$(grep -c '^Waived: ' out)" = 1001
 test "$(head -n 1 out)" = 'Waived: line 3: gap end0 -> begin1: 1 to 20'
 expect_line 'begin500: do at minute 0 or later'
+
+# Every task is waived, with the deadline, so each is waited for.
+"$PROGRAM" procedure $(seq -f '--waive %g' 4 3 1501) --waive 1502 > out
+test "$(grep -c '^  observed, any time after ' out)" = 500
+expect_line 'end500: expect at minute 500 or later'
+expect_line '  1 to 20 minutes after end499'
+
+# The first of 100 tasks is waived, and every line after it stands in the way.
+code=0
+relay 100 0 | "$PROGRAM" - --waive 4 2> out || code=$?
+test "$code" = 2
+test "$(grep -c '^  line ' out)" = 199
+expect_line '  line 302: deadline end100: 1000'
