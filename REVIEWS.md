@@ -1,4 +1,5 @@
 # Reviews
+Bugs 1 to 3 below have since been fixed, by the ticket "Wait for a task to end, waived or not". It also settled the first four things that the first review left for the owner, and a repeated `--log`.
 
 ## 2027-01-08, of 6dad6c1
 Two bugs, both in waiving an `observe` line whose task hasn't ended. None was found without that.
