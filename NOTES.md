@@ -38,5 +38,5 @@ None.
 - A log's entry is quoted as a procedure's line is: without its comment, and with one space between words.
 - "Taken alone" means with no other line to keep to, not even an `observe`. A deadline that's only at risk isn't `Missed:`, and it's for staff to decide whether to waive it.
 - A waived line's number is written as a conflict quotes it, so `06` and `+6` are refused.
-- A refused waiver has no line to spare in the sense that a conflict hasn't: blanking any one would end it. So it may quote an `observe` line, though waiving that wouldn't help. If it takes several waived tasks to defeat staff, it names the first.
+- A refusal's lines have none to spare if blanking any one would end it, as with a conflict. So it may quote an `observe` line, though waiving that wouldn't help. If it takes several waived tasks to defeat staff, it names the first.
 - An event that has to come at or before a waived task's beginning gets no instruction about that task's end.
