@@ -8,8 +8,35 @@ import ./shifts
 const sounding: [u8] = embed "../examples/sounding.txt"
 const foresight: [u8] = embed "../examples/foresight.txt"
 
+const flight = """
+    start shift
+    event release burst report
+    choose shift -> release: 30 to 60
+    observe release -> burst: 70 to 110
+    gap burst -> report: -15 to 10
+    deadline report: 150
+    """
+
 fn with_tool(scene: fn()) {
   scenarios.run(main, autostart: false, files: [("sounding.txt", sounding)], scene)
+}
+
+fn ask(log: Str, now: Str, source: Str = flight, more: Str = "") -> CommandResult {
+  write_file("flight.txt", source)
+  write_file("log.txt", log)
+  run_command("flight.txt --log log.txt --now {now} {more}")
+}
+
+fn refused(message: Str) -> CommandResult {
+  CommandResult { exit_code: 2, stderr: "deadlines: {message}\n" }
+}
+
+// `line` is the flight's.
+fn refused_flight(line: Int, quotes: [Str]) -> CommandResult {
+  refused(
+    "--waive: line {line} is a task that hasn't ended, and a plan without it would have staff time "
+      + "burst, which they can only observe. These lines stand in the way:\n  {quotes.join("\n  ")}"
+  )
 }
 
 test "the balloon flight has a plan" with scenarios {
@@ -83,13 +110,9 @@ test "a conflict may rest on the rule that nothing comes before the start" with 
 
 test "input that can't be used exits with 2" with scenarios {
   with_tool(() => {
-    expect run_command("-", input: source_with(["deadline e: 8"])) == CommandResult {
-      exit_code: 2,
-      stderr: "deadlines: line 3: no event named e is declared above\n",
-    }
-
-    expect run_command("x")
-      == CommandResult { exit_code: 2, stderr: "deadlines: \"x\": no such file or folder\n" }
+    expect run_command("-", input: source_with(["deadline e: 8"]))
+      == refused("line 3: no event named e is declared above")
+    expect run_command("x") == refused("\"x\": no such file or folder")
     expect run_command("").exit_code == 2
   })
 }
@@ -103,8 +126,7 @@ test "a clock time isn't taken for a count of minutes" with scenarios {
     """
   message = "0130 has a leading zero: write a count of minutes, not a clock time"
   with_tool(() => {
-    expect run_command("-", input: source)
-      == CommandResult { exit_code: 2, stderr: "deadlines: line 4: {message}\n" }
+    expect run_command("-", input: source) == refused("line 4: {message}")
   })
 }
 
@@ -137,10 +159,8 @@ test "an apostrophe for an okina doesn't make a second event" with scenarios {
     deadline Vava'u: 30
     """
   with_tool(() => {
-    expect run_command("-", input: source) == CommandResult {
-      exit_code: 2,
-      stderr: "deadlines: line 4: there's already an event named Vava'u\n",
-    }
+    expect run_command("-", input: source)
+      == refused("line 4: there's already an event named Vava'u")
   })
 }
 
@@ -186,21 +206,6 @@ test "a damaged procedure is refused or answered" (position: u16, new_byte: u8?)
   expect text.starts_with(
     if outcome == :controllable { "Controllable" } else { "Not controllable" }
   )
-}
-
-const flight = """
-    start shift
-    event release burst report
-    choose shift -> release: 30 to 60
-    observe release -> burst: 70 to 110
-    gap burst -> report: -15 to 10
-    deadline report: 150
-    """
-
-fn ask(log: Str, now: Str, source: Str = flight, more: Str = "") -> CommandResult {
-  write_file("flight.txt", source)
-  write_file("log.txt", log)
-  run_command("flight.txt --log log.txt --now {now} {more}")
 }
 
 test "with an empty log, the windows open now" with scenarios {
@@ -339,10 +344,6 @@ test "a finished day has no plan" with scenarios {
     expect ask("release at 40\nreport at 135\nburst at 150\n", "150")
       == CommandResult { stdout: "{text}\n" }
   })
-}
-
-fn refused(message: Str) -> CommandResult {
-  CommandResult { exit_code: 2, stderr: "deadlines: {message}\n" }
 }
 
 test "a log that can't be used exits with 2" with scenarios {
@@ -559,14 +560,6 @@ test "waiving the flight doesn't let a plan choose when the balloon bursts" with
     untied = ask("release at 30", "141", more: "--waive 4 --waive 5")
     expect untied.exit_code == 0 and untied.stdout.contains("report: do from minute 141 to 150\n")
   })
-}
-
-// `line` is the flight's.
-fn refused_flight(line: Int, quotes: [Str]) -> CommandResult {
-  refused(
-    "--waive: line {line} is a task that hasn't ended, and a plan without it would have staff time "
-      + "burst, which they can only observe. These lines stand in the way:\n  {quotes.join("\n  ")}"
-  )
 }
 
 test "a waived flight can't burst before its release" with scenarios {
