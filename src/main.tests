@@ -108,6 +108,61 @@ test "a conflict may rest on the rule that nothing comes before the start" with 
   })
 }
 
+test "a deadline that's a minute short is a conflict" with scenarios {
+  source = """
+    start shift
+    event release burst
+    gap shift -> release: at least 30
+    observe release -> burst: 70 to 110
+    deadline burst: 139
+    """
+  text = """
+    Not controllable: these lines defeat every strategy.
+
+      line 3: gap shift -> release: at least 30
+      line 4: observe release -> burst: 70 to 110
+      line 5: deadline burst: 139
+
+    Why:
+      1. release is at least 30 minutes after shift (line 3)
+      2. burst is at most 139 minutes after shift (line 5)
+      3. if release -> burst takes its longest, burst is at least 110 minutes after release (line 4)
+      4. if release -> burst takes its longest, release is at least 1 minute after itself, which is impossible (from 1, 2, 3)
+    """
+  with_tool(() => {
+    expect run_command("-", input: source) == CommandResult { exit_code: 1, stdout: "{text}\n" }
+  })
+}
+
+test "a file from Windows gets a plan in which a call can't follow the burst" with scenarios {
+  source = """
+    start shift
+    event release burst call logged
+    choose shift -> release: 30 to 60
+    observe release->burst:70 to 110
+    gap call -> burst: at least 0
+    gap release -> call: at least 1
+    choose burst -> logged: exactly 1
+    """
+  text = """
+    Controllable: keep to every line below, and every gap and deadline will be met.
+
+    shift: minute 0
+    release: do from minute 30 to 60
+    call: do from minute 31 to 170
+      at least 1 minute after release
+      if burst happens first, at once
+    burst: expect from minute 100 to 170
+      observed, 70 to 110 minutes after release
+    logged: do from minute 101 to 171
+      exactly 1 minute after burst
+    """
+  with_tool(() => {
+    from_windows = "\u{feff}" + "{source}\n".replace("\n", "\r\n")
+    expect run_command("-", input: from_windows) == CommandResult { stdout: "{text}\n" }
+  })
+}
+
 test "input that can't be used exits with 2" with scenarios {
   with_tool(() => {
     expect run_command("-", input: source_with(["deadline e: 8"]))
@@ -272,6 +327,34 @@ test "the release isn't ready in the filling's last minute" with scenarios {
   })
 }
 
+test "an event is held back through a task of no length, while another stays ready" with scenarios {
+  source = """
+    start shift
+    event fill filled tied release call
+    observe fill -> filled: 10 to 25
+    observe filled -> tied: exactly 0
+    gap tied -> release: at most 20
+    gap filled -> call: -5 to 10
+    """
+  text = """
+    Minute 30: keep to every line below, and every remaining gap and deadline will be met.
+
+    Ready now: call
+    Due by minute 40, or sooner if a line below says so: call
+
+    filled: expect at minute 30
+      observed, 10 to 25 minutes after fill
+    tied: expect at minute 30
+      observed, exactly 0 minutes after filled
+    release: do from minute 30 to 50
+      not before filled
+    call: do from minute 30 to 40
+    """
+  with_tool(() => {
+    expect ask("fill at 5\n", "30", source) == CommandResult { stdout: "{text}\n" }
+  })
+}
+
 test "a late release defeats every strategy" with scenarios {
   text = """
     Minute 58: these lines now defeat every strategy.
@@ -350,6 +433,8 @@ test "a log that can't be used exits with 2" with scenarios {
   with_tool(() => {
     expect ask("burst at 112\n", "115")
       == refused("log line 1: burst ends a task that begins at release, which isn't in the log")
+    expect ask("# morning\nrelease at 41\n", "40")
+      == refused("log line 2: minute 41 is after now, minute 40")
     expect run_command("sounding.txt --log x --now 5") == refused("\"x\": no such file or folder")
   })
 }
@@ -647,6 +732,82 @@ test "a waived flight's burst is expected, and is never ready or due" with scena
     expect ask("", "10", more: "--waive 4 --waive 5")
       == CommandResult { stdout: "{text}\n{ending}\n" }
     expect run_command("flight.txt --waive 4 --waive 5").stdout.ends_with("\n{ending}\n")
+  })
+}
+
+test "a waived flight that ended too late isn't out of range" with scenarios {
+  text = """
+    Waived: line 4: observe release -> burst: 70 to 110
+
+    Minute 146: keep to every line below, and every remaining gap and deadline will be met.
+
+    Ready now: report
+    Due by minute 150, or sooner if a line below says so: report
+
+    report: do from minute 146 to 150
+    """
+  with_tool(() => {
+    expect ask("release at 30\nburst at 145\n", "146", more: "--waive 4")
+      == CommandResult { stdout: "{text}\n" }
+  })
+}
+
+test "a conflict that doesn't need the waived flight isn't a refusal" with scenarios {
+  text = """
+    Waived: line 4: observe release -> burst: 70 to 110
+
+    Minute 55: these lines now defeat every strategy.
+
+      line 6: deadline report: 150
+      line 7: gap release -> report: at least 100
+      log line 1: release at 55
+    """
+  with_tool(() => {
+    source = "{flight}\ngap release -> report: at least 100\n"
+    expect ask("release at 55\n", "55", source, "--waive 4")
+      == CommandResult { exit_code: 1, stdout: "{text}\n" }
+  })
+}
+
+test "a waived flight that mustn't end too soon is released late enough" with scenarios {
+  source = """
+    start shift
+    event release burst report
+    choose shift -> release: 30 to 60
+    observe release -> burst: 70 to 110
+    gap burst -> report: -15 to 10
+    gap shift -> burst: at least 45
+    """
+  text = """
+    Waived: line 4: observe release -> burst: 70 to 110
+
+    Controllable: keep to every line below, and every other gap and deadline will be met.
+
+    shift: minute 0
+    release: do from minute 45 to 60
+    burst: expect at minute 45 or later
+      observed, any time after release
+    report: do at minute 45 or later
+      0 to 10 minutes after burst
+    """
+  with_tool(() => {
+    expect run_command("- --waive 4", input: source) == CommandResult { stdout: "{text}\n" }
+  })
+}
+
+test "a refusal may quote a task that isn't waived" with scenarios {
+  source = """
+    start shift
+    event release burst coded
+    observe release -> burst: 70 to 110
+    observe burst -> coded: 5 to 12
+    deadline coded: 240
+    """
+  with_tool(() => {
+    expect ask("release at 30\n", "141", source, "--waive 3") == refused_flight(3, [
+      "line 4: observe burst -> coded: 5 to 12",
+      "line 5: deadline coded: 240",
+    ])
   })
 }
 
