@@ -66,7 +66,9 @@ fn Planner.is_within(self, from: Event, to: Event, minutes: Int) -> Bool {
 
 // The end of a task that takes no time is never an anchor. Its beginning does as well, and mustn't
 // be left waiting for it.
-fn Planner.can_anchor(self, event: Event) -> Bool { @causes[event]?.slow_length() != 0 }
+fn Planner.can_anchor(self, event: Event) -> Bool {
+  not (@causes[event] is some(task) and task.takes_no_time())
+}
 
 // Returns whether the event is to wait for the anchor. Of events that always share a minute, one
 // has to lead, or each would wait for the other. It's the one that staff can't choose, if any.

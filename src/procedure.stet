@@ -22,13 +22,28 @@ pub data Gap { from: Event, to: Event, least: SignedMinutes, most: SignedMinutes
 pub data Task { from: Event, to: Event, shortest: Minutes, longest: Minutes?, line: Int }
   where shortest <= (longest else shortest)
 
-// This is longer than any chain of lines in a procedure that would fit in memory.
-const ages = 1_000_000_000_000_000_000
+pub fn Task.takes_no_time(self) -> Bool { @longest == 0 }
+
+// Waiving a task sets aside its range, but staff still only observe its end. It has three forms:
+//
+// - Its line is in `Procedure.waivers`, as a waived gap's is. That only affects the wording.
+// - It stays in `Procedure.tasks`, with a `shortest` of 0 and no `longest`. This is what it means,
+//   and what a plan is checked against. `waiver.apply` makes both of these.
+// - The rules in argument.stet need a length for a slow task, so there it takes `ages`.
+//
+// `ages` can't give a wrong answer. Staff have to cope with every length, so lines that defeat them
+// at that one really are hopeless, and a plan's check never uses it.
+//
+// Nor is it printed. It only gets into facts that suppose the task to be slow. A plan leaves out
+// those waits, and has the event follow the task's end instead. A conflict never has a waived task,
+// and a refusal shows no argument.
+pub fn Task.is_waived(self) -> Bool { @longest is none }
 
 // Returns how long the task is supposed to take when it's slow.
 pub fn Task.slow_length(self) -> Int { @longest else ages }
 
-pub fn Task.is_waived(self) -> Bool { @longest is none }
+// This is longer than any chain of lines that would fit in memory, so no wait for it can run out.
+const ages = 1_000_000_000_000_000_000
 
 pub data Procedure {
   names: List<Text> = [],

@@ -67,7 +67,7 @@ fn levels_in(sheet: Sheet) -> List<Size> {
 
   var levels: List<Size> = sheet.ranks.map(rank => rank + 1)
   for task in sheet.procedure.tasks {
-    if task.longest != 0 { levels[task.to] = 0 }
+    if not task.takes_no_time() { levels[task.to] = 0 }
   }
 
   levels

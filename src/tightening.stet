@@ -1,18 +1,18 @@
 // Decides whether a procedure is dynamically controllable, by applying the rules in argument.stet
 // until they add nothing or reach something impossible.
 import ./argument { Fact, Reason, Step, StepId, TaskId }
-import ./procedure { Event, Gap, Procedure, start }
+import ./procedure { Event, Procedure, start }
 
 // The steps end with an impossible fact. They include some that it doesn't rest on.
 pub data Defeated { steps: List<Step> }
 
 // The total of the tightest chain of facts between two events, and that chain's first link. The
-// chain from an event to itself has no links.
+// chain from an event to itself has no links, and nor has an event's wait for a waived task's end.
 type Bound { at_most: Int, first_link: StepId? }
 
 // Each event has a row of bounds, with a column for each event and then one for each task. A task's
 // column holds the bounds on its beginning that suppose it to be slow, which are the waits.
-pub type Bounds { procedure: Procedure, steps: List<Step>, rows: List<List<Bound?>> }
+pub type Bounds { procedure: read Procedure, steps: List<Step>, rows: List<List<Bound?>> }
 
 // Fails with Defeated if no strategy always succeeds.
 pub fn tighten(procedure: Procedure) -> Bounds {
@@ -28,11 +28,11 @@ pub fn tighten(procedure: Procedure) -> Bounds {
     if bounds.steps.size == known { break }
   }
 
-  bounds.wait_for_waived_tasks(procedure)
+  bounds.wait_for_waived_tasks()
 
   // The rules reach something impossible whenever a range would be narrowed. This doesn't rely on
   // it.
-  if not bounds.keeps_observed_ranges(procedure) { panic("an observed range was narrowed") }
+  if not bounds.keeps_observed_ranges() { panic("an observed range was narrowed") }
   bounds
 }
 
@@ -44,8 +44,8 @@ pub fn Bounds.wait(self, event: Event, id: TaskId) -> Int? {
   -(try @rows[event][@task_column(id)]).at_most
 }
 
-fn Bounds.keeps_observed_ranges(self, procedure: Procedure) -> Bool {
-  procedure.tasks.all(
+fn Bounds.keeps_observed_ranges(self) -> Bool {
+  @procedure.tasks.all(
     task => @at_most(task.from, task.to) == task.longest
       and @at_most(task.to, task.from) == -task.shortest
   )
@@ -118,15 +118,16 @@ fn Bounds.allow_for_early_end(edit self, id: TaskId) {
   }
 }
 
-// A wait for a waived task never runs out, so it amounts to a gap from that task's end. The rules
-// have already drawn all that follows from the wait, so the gap can't bring a defeat.
-fn Bounds.wait_for_waived_tasks(edit self, procedure: Procedure) {
-  for id, task in procedure.tasks {
+// A wait for a waived task never runs out, so the event can't come before that task's end. The
+// rules have already drawn all that follows from the wait, so no argument needs a step for this.
+fn Bounds.wait_for_waived_tasks(edit self) {
+  for id, task in @procedure.tasks {
     if not task.is_waived() { continue }
     for event in 0..@rows.size {
-      if @wait(event, id) is none or not beats(0, @rows[event][task.to]) { continue }
-      @procedure.gaps.push(Gap { from: task.to, to: event, least: 0, most: none, line: task.line })
-      @add(:gap_least(@procedure.gaps.size - 1))
+      follows_end = Fact { from: event, to: task.to, at_most: 0 }
+      if @wait(event, id) is none or not @is_tighter(follows_end) { continue }
+      if @contradicts(follows_end) { panic("a wait for a waived task brought a defeat") }
+      @spread(follows_end, none)
     }
   }
 }
@@ -144,6 +145,11 @@ fn beats(at_most: Int, bound: Bound?) -> Bool {
 
 fn Bounds.is_tighter(self, fact: Fact) -> Bool {
   beats(fact.at_most, @rows[fact.from][@column(fact)])
+}
+
+// Returns whether the fact and the bound the other way would put an event before itself.
+fn Bounds.contradicts(self, fact: Fact) -> Bool {
+  fact.slow_task is none and @at_most(fact.to, fact.from) is some(back) and fact.at_most + back < 0
 }
 
 // Returns the chain of facts that adds up to a bound.
@@ -183,17 +189,13 @@ fn Bounds.add(edit self, take reason: Reason) {
   link = @steps.size
   @steps.push(step)
   if fact.is_impossible() { fail Defeated { steps: @steps } }
-  if fact.slow_task is none and @at_most(fact.to, fact.from) is some(back) {
-    if fact.at_most + back < 0 { @give_up([link] + @links(fact.to, fact.from)) }
-  }
-
-  @spread(link)
+  if @contradicts(fact) { @give_up([link] + @links(fact.to, fact.from)) }
+  @spread(fact, link)
 }
 
-// Tightens each bound that a chain through the new link beats. That can only happen in a row that
-// gains on the link's end, and in a column that the link's own row gains on.
-fn Bounds.spread(edit self, link: StepId) {
-  fact = @steps[link].fact
+// Tightens each bound that a chain through the new fact beats. That can only happen in a row that
+// gains on the fact's end, and in a column that the fact's own row gains on.
+fn Bounds.spread(edit self, fact: Fact, link: StepId?) {
   end = @column(fact)
   gains = @gains(fact)
   for edit row in @rows {
