@@ -39,7 +39,6 @@ pub fn parse(source: [u8]) -> Procedure {
     has_statements_of(result, lines_in(source)) and drops_nothing(result) and is_as_written(result)
   }
 
-  claim if succeeds { not result.has_waived_task() }
   claim if succeeds { read_differently(result.names) }
 
   var parser = Parser {}

@@ -12,7 +12,9 @@ import ./notes
 import ./plan
 import ./plan_text
 import ./procedure { Procedure }
-import ./source { drops_nothing, has_statements_of, is_as_written, lines_in }
+import ./source {
+  drops_nothing, has_statements_of, is_as_written, is_as_written_unless_waived, lines_in,
+}
 import ./strategy { is_hopeless }
 import ./tightening
 import ./waiver
@@ -76,12 +78,11 @@ spec fn is_read_from(procedure: Procedure, bytes: [u8]) -> Bool {
   has_statements_of(procedure, lines_in(bytes))
     and drops_nothing(procedure)
     and is_as_written(procedure)
-    and not procedure.has_waived_task()
 }
 
 // Fails if every plan would rest on when a waived task ends.
 fn check(procedure: Procedure) -> (Outcome, Text) {
-  proved require is_as_written(procedure)
+  proved require is_as_written_unless_waived(procedure)
 
   // A plan is only given once it has passed its check against this very procedure.
   claim fails or result.0 == :defeated or any plan_text.render(checked) returned text {
@@ -96,7 +97,6 @@ fn check(procedure: Procedure) -> (Outcome, Text) {
     conflict_text.quotes(result.1, culprits)
       and identical(culprits.statements, procedure.statements)
       and is_as_written(culprits)
-      and not culprits.has_waived_task()
       and is_hopeless(culprits)
       and is_hopeless(procedure)
   }

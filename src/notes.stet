@@ -2,7 +2,7 @@
 import ./day { agrees_with_log, breaks_line, can_be_met, is_met_at }
 import ./logbook { Logbook }
 import ./procedure { Gap, Procedure, Task }
-import ./source { is_as_written }
+import ./source { is_as_written_unless_waived }
 import ./strategy { Run }
 
 pub table Kind | label: Str {
@@ -25,7 +25,7 @@ pub fn find(procedure: Procedure, log: Logbook) -> List<Note> {
 
   // There's no false alarm: unless it's waived, a noted line is broken however the day goes on.
   claim every run: Run {
-    if is_as_written(procedure) and agrees_with_log(run, procedure, log) {
+    if is_as_written_unless_waived(procedure) and agrees_with_log(run, procedure, log) {
       every note in result {
         if note.kind == :waived {
           procedure.waives(note.line)
@@ -42,7 +42,7 @@ pub fn find(procedure: Procedure, log: Logbook) -> List<Note> {
   of_tasks = procedure.tasks.filter_map(task => trouble(task, log)
     .map(kind => Note { kind, line: task.line }))
   prove every run: Run {
-    if is_as_written(procedure) and agrees_with_log(run, procedure, log) {
+    if is_as_written_unless_waived(procedure) and agrees_with_log(run, procedure, log) {
       (every note in of_gaps { breaks_line(run, procedure, note.line) })
         and every note in of_tasks { breaks_line(run, procedure, note.line) }
     }

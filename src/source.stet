@@ -101,9 +101,13 @@ pub spec fn read_differently(names: [Text]) -> Bool {
   }
 }
 
-// Returns whether each gap and task has the events and the range that are written on its line. That
-// leaves out a waived task.
+// Returns whether each gap and task has the events and the range that are written on its line.
 pub spec fn is_as_written(procedure: Procedure) -> Bool {
+  is_as_written_unless_waived(procedure) and not procedure.has_waived_task()
+}
+
+// This says nothing about a waived task, which `waiver.sets_aside` covers.
+pub spec fn is_as_written_unless_waived(procedure: Procedure) -> Bool {
   names = procedure.names
   (every j in 0..names.size {
     every i in 0..j { names[i] != names[j] }

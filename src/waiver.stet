@@ -2,7 +2,7 @@
 import ./argument { Step }
 import ./conflict { Conflict }
 import ./procedure { Gap, Procedure, Task }
-import ./source { is_as_written }
+import ./source { is_as_written_unless_waived }
 import ./strategy { is_hopeless }
 
 // What follows --waive isn't the number of a line that can be waived.
@@ -42,7 +42,7 @@ pub fn parse_line(word: Str) -> Int {
 pub fn apply(written: Procedure, lines: [Int]) -> Procedure {
   claim succeeds == every line in lines { written.uses_line(line) }
   claim if succeeds { sets_aside(result, written, lines) }
-  claim if succeeds and is_as_written(written) { is_as_written(result) }
+  claim if succeeds and is_as_written_unless_waived(written) { is_as_written_unless_waived(result) }
 
   usable = Set.of(written.lines())
   for line in lines {
