@@ -1,16 +1,13 @@
 // Says what to do next, given a procedure and the log of what has happened.
-import ./audit
 import ./day { is_safe_to_follow }
 import ./logbook { Logbook }
 import ./notes
 import ./ordering
-import ./plan
 import ./plan_text
 import ./procedure { Event, Procedure }
 import ./remainder
 import ./strategy { is_hopeless }
-import ./tightening
-import ./waiver
+import ./verdict
 
 // The day is on track if no line was missed, and staff can be sure of meeting the rest.
 pub data Advice { is_on_track: Bool, text: Text }
@@ -61,19 +58,20 @@ fn look_ahead(procedure: Procedure, log: Logbook) -> Advice {
 
 fn plan_the_rest(whole: Procedure, log: Logbook) -> Advice {
   rest = remainder.of(whole, log)
-  bounds = tightening.tighten(rest.procedure) catch e {
-    lines = waiver.conflict_if_blank(rest.procedure, e.steps).culprits.lines()
-    return Advice {
+  match verdict.reach(
+    rest.procedure,
+    entries => ordering.hold_back(entries, rest.events, whole, log),
+  ) {
+    :controllable(checked) => {
+      var text = "keep to every line below, and every remaining gap and deadline will be met.\n\n"
+      text.add(plan_text.render_rest(checked, log.now, whole, rest.events))
+      Advice { is_on_track: true, text }
+    }
+    :defeated(found) => Advice {
       is_on_track: false,
-      text: describe_conflict(whole.only_lines(Set.of(lines)), log),
+      text: describe_conflict(whole.only_lines(Set.of(found.culprits.lines())), log),
     }
   }
-
-  entries = ordering.hold_back(plan.make(rest.procedure, bounds), rest.events, whole, log)
-  checked = audit.check(rest.procedure, entries) else panic("a plan failed its check")
-  var text = "keep to every line below, and every remaining gap and deadline will be met.\n\n"
-  text.add(plan_text.render_rest(checked, log.now, whole, rest.events))
-  Advice { is_on_track: true, text }
 }
 
 fn describe_conflict(culprits: Procedure, log: Logbook) -> Text {

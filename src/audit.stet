@@ -9,7 +9,7 @@ import ./readiness
 import ./sheet { Sheet, can_be_followed, covers, lines_are_the_entries }
 import ./strategy { Run }
 
-pub type CheckedPlan { pub readonly procedure: read Procedure, pub readonly entries: [Entry] }
+pub type CheckedPlan { pub readonly procedure: read Procedure, pub readonly entries: List<Entry> }
   // Every event is listed once, and each observed task is shown with the procedure's own range.
   claim covers(@procedure, @entries)
   // No range is narrowed: whatever time each task takes, there's a way to follow the plan.
@@ -22,7 +22,7 @@ pub type CheckedPlan { pub readonly procedure: read Procedure, pub readonly entr
   }
 
 // Returns none if the plan can't be shown to be right.
-pub fn check(procedure: Procedure, entries: [Entry]) -> CheckedPlan? {
+pub fn check(procedure: Procedure, take entries: List<Entry>) -> CheckedPlan? {
   claim if result is some(checked) {
     identical(checked.procedure, procedure) and checked.entries == entries
   }

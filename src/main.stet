@@ -4,19 +4,17 @@ import cli
 import io
 import system
 import ./advice
-import ./audit
 import ./conflict_text
 import ./language
 import ./logbook
 import ./notes
-import ./plan
 import ./plan_text
 import ./procedure { Procedure }
 import ./source {
   drops_nothing, has_statements_of, is_as_written, is_as_written_unless_waived, lines_in,
 }
 import ./strategy { is_hopeless }
-import ./tightening
+import ./verdict
 import ./waiver
 
 // Checks whether staff can meet a procedure's deadlines, however long its observed tasks take.
@@ -92,7 +90,7 @@ fn check(procedure: Procedure) -> (Outcome, Text) {
   claim if fails { is_hopeless(procedure) }
 
   // The lines that are quoted are the procedure's, and what they say defeats every strategy.
-  claim fails or result.0 == :controllable or any waiver.conflict_if_blank(_, _) returned found {
+  claim fails or result.0 == :controllable or any verdict.reach(_, _) returned :defeated(found) {
     culprits = found.culprits
     conflict_text.quotes(result.1, culprits)
       and identical(culprits.statements, procedure.statements)
@@ -101,13 +99,10 @@ fn check(procedure: Procedure) -> (Outcome, Text) {
       and is_hopeless(procedure)
   }
 
-  bounds = tightening.tighten(procedure) catch e {
-    return (:defeated, conflict_text.render(waiver.conflict_if_blank(procedure, e.steps)))
+  match verdict.reach(procedure, entries => entries) {
+    :controllable(checked) => (:controllable, plan_text.render(checked))
+    :defeated(found) => (:defeated, conflict_text.render(found))
   }
-
-  entries = plan.make(procedure, bounds)
-  checked = audit.check(procedure, entries) else panic("a plan failed its check")
-  (:controllable, plan_text.render(checked))
 }
 
 type BadNow { message: Text }

@@ -92,7 +92,6 @@ pub fn conflict_if_blank(procedure: Procedure, steps: [Step]) -> Conflict {
   claim is_hopeless(procedure)
   claim if succeeds { not result.culprits.has_waived_task() }
 
-  if not procedure.has_waived_task() { return conflict.isolate(procedure, steps) }
   blank = Procedure { ..procedure, tasks: procedure.tasks.filter(task => not task.is_waived()) }
   blank_steps = conflict.defeat(blank)
     else fail Refusal { found: conflict.isolate(procedure, steps) }
