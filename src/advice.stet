@@ -1,4 +1,5 @@
-// Says what to do next, given a procedure and the log of what has happened.
+// Puts an answer together from its notes and its verdict, before the shift or partway through it.
+import ./conflict_text
 import ./day { is_safe_to_follow }
 import ./logbook { Logbook }
 import ./notes
@@ -6,21 +7,66 @@ import ./ordering
 import ./plan_text
 import ./procedure { Event, Procedure }
 import ./remainder
+import ./source { is_as_written, is_as_written_unless_waived }
 import ./strategy { is_hopeless }
 import ./verdict
 
 // The day is on track if no line was missed, and staff can be sure of meeting the rest.
 pub data Advice { is_on_track: Bool, text: Text }
 
-// Fails if every plan would rest on when a waived task ends.
-pub fn give(procedure: Procedure, log: Logbook) -> Advice {
+// Answers for a shift that hasn't begun. Fails if every plan would rest on when a waived task ends.
+pub fn first(procedure: Procedure) -> Advice {
+  proved require is_as_written_unless_waived(procedure)
   claim if succeeds { notes.announces_waivers(result.text, procedure) }
-  claim before plan_text.render_rest(checked, now, _, events) {
+  claim if fails { is_hopeless(procedure) }
+
+  // After the waivers' notes, there's just the plan or the conflict.
+  claim fails or any notes.render(found, _, body) returned text {
+    result.text == text
+      and found == notes.of_waivers(procedure)
+      and if result.is_on_track {
+        shows_plan(body, procedure)
+      } else {
+        shows_conflict(body, procedure)
+      }
+  }
+
+  ahead = match verdict.reach(procedure, entries => entries) {
+    :controllable(checked) => Advice { is_on_track: true, text: plan_text.render_first(checked) }
+    :defeated(found) => Advice { is_on_track: false, text: conflict_text.render_first(found) }
+  }
+
+  Advice { ..ahead, text: notes.render(notes.of_waivers(procedure), procedure, ahead.text) }
+}
+
+// The plan has passed its check against this very procedure.
+spec fn shows_plan(text: [u8], procedure: Procedure) -> Bool {
+  any plan_text.render_first(checked) returned rendered {
+    text == rendered and identical(checked.procedure, procedure)
+  }
+}
+
+// The lines that are quoted are the procedure's, and what they say defeats every strategy.
+spec fn shows_conflict(text: [u8], procedure: Procedure) -> Bool {
+  any verdict.reach(_, _) returned :defeated(found) {
+    culprits = found.culprits
+    conflict_text.quotes(text, culprits)
+      and identical(culprits.statements, procedure.statements)
+      and is_as_written(culprits)
+      and is_hopeless(culprits)
+      and is_hopeless(procedure)
+  }
+}
+
+// Answers for the rest of the day. Fails if every plan would rest on when a waived task ends.
+pub fn later(procedure: Procedure, log: Logbook) -> Advice {
+  claim if succeeds { notes.announces_waivers(result.text, procedure) }
+  claim before plan_text.render_later(checked, now, _, events) {
     now == log.now and is_safe_to_follow(checked.entries, events, procedure, log)
   }
 
   // Nothing is ready that the lines put at or after the end of a running task.
-  claim before plan_text.render_rest(checked, _, _, events) {
+  claim before plan_text.render_later(checked, _, _, events) {
     ordering.waits_for_ends(checked.entries, events, procedure, log)
       and every event in 0..procedure.names.size { log.has_happened(event) or events.has(event) }
   }
@@ -64,7 +110,7 @@ fn plan_the_rest(whole: Procedure, log: Logbook) -> Advice {
   ) {
     :controllable(checked) => {
       var text = "keep to every line below, and every remaining gap and deadline will be met.\n\n"
-      text.add(plan_text.render_rest(checked, log.now, whole, rest.events))
+      text.add(plan_text.render_later(checked, log.now, whole, rest.events))
       Advice { is_on_track: true, text }
     }
     :defeated(found) => Advice {

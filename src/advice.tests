@@ -9,7 +9,7 @@ const promise = "keep to every line below, and every remaining gap and deadline 
 
 fn advice_for(statements: [Str], log: Str, now: Int, waived: [Int] = []) -> Advice {
   procedure = waiver.apply(procedure_with(statements), waived)
-  give(procedure, log_of(log, procedure, now))
+  later(procedure, log_of(log, procedure, now))
 }
 
 test "a finished day is on track if no line was missed, even with a task out of range" {
@@ -196,7 +196,7 @@ test "the game agrees on what's missed or overdue, and a conflict has no line to
     procedure = shifts.small_procedure(seed)
     position = shifts.any_position(procedure, edit rng)
     log = shifts.log_at(position, procedure)
-    text = give(procedure, log).text
+    text = later(procedure, log).text
     unmissed = shifts.without_missed(procedure, position).lines()
     expect numbers_after("Missed: line ", text)
       == procedure.lines().filter(line => not unmissed.has(line))
@@ -230,7 +230,7 @@ test "a waiver is refused just when staff can't win, and its message has no line
   var rng = random.new(1), plans = 0, refusals = 0
   for seed in 0..2_000 {
     shift = shifts.with_waivers(seed, edit rng)
-    given = give(shift.procedure, shifts.log_at(shift.position, shift.game)) catch e {
+    given = later(shift.procedure, shifts.log_at(shift.position, shift.game)) catch e {
       quoted = numbers_after("  line ", "{e}")
       expect quoted.all(line => not shift.game.waivers.has(line))
       expect (seed, can_wait_with(quoted, shift)) == (seed, false)

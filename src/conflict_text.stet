@@ -6,7 +6,7 @@ import ./wording { minutes }
 
 const heading = "Not controllable: these lines defeat every strategy.\n\n"
 
-pub fn render(found: Conflict) -> Text {
+pub fn render_first(found: Conflict) -> Text {
   claim quotes(result, found.culprits)
 
   culprits = found.culprits

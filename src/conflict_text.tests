@@ -93,7 +93,7 @@ test "each step under Why follows from what it cites, and the last is impossible
     procedure = samples.parsed(samples.tied_source(seed))
     _ = tightening.tighten(procedure) catch e {
       found = conflict.isolate(procedure, e.steps)
-      check_steps(render(found), found.culprits)
+      check_steps(render_first(found), found.culprits)
       if found.culprits.tasks.size > 1 { with_several_tasks += 1 }
     }
   }

@@ -3,18 +3,12 @@
 import cli
 import io
 import system
-import ./advice
-import ./conflict_text
+import ./advice { Advice }
 import ./language
-import ./logbook
+import ./logbook { Logbook }
 import ./notes
-import ./plan_text
 import ./procedure { Procedure }
-import ./source {
-  drops_nothing, has_statements_of, is_as_written, is_as_written_unless_waived, lines_in,
-}
-import ./strategy { is_hopeless }
-import ./verdict
+import ./source { drops_nothing, has_statements_of, is_as_written, lines_in }
 import ./waiver
 
 // Checks whether staff can meet a procedure's deadlines, however long its observed tasks take.
@@ -31,77 +25,51 @@ Options is cli.Cli {
   file as "FILE", log as "--log LOG", now as "--now MINUTE", waive as "--waive LINE"
 }
 
-table Outcome  | exit_code: u8 {
-  controllable | 0
-  defeated     | 1
-  on_track     | 0
-  off_track    | 1
-  bad_input    | 2
-  lost_output  | 3
+table Outcome | exit_code: u8 {
+  on_track    | 0
+  off_track   | 1
+  bad_input   | 2
+  lost_output | 3
 }
 
 // Whatever is printed is the answer for the procedure in the file that was read, less the waived
 // lines, and for the log if there is one. It begins with a note for each line that was set aside.
 claim before io.write_stdout(printed) {
-  any answer(options) returned _ {
-    any io.Reader.read_all(_) returned bytes {
-      any waiver.apply(written, lines) returned left {
-        is_read_from(written, bytes)
-          and waiver.sets_aside(left, written, lines)
-          and notes.announces_waivers(printed, left)
-          and if options.log is none {
-            any check(procedure) returned given {
-              identical(procedure, left) and any notes.render(found, _, rest) returned text {
-                printed == text and rest == given.1 and found == notes.of_waivers(left)
-              }
-            }
-          } else {
-            any advice.give(procedure, log) returned given {
-              printed == given.text
-                and identical(procedure, left)
-                and log.has_beginnings(written)
-                and any io.Reader.read_all(_) returned logged {
-                  log.is_read_from(lines_in(logged), procedure.names)
-                }
-            }
-          }
-      }
-    }
+  any waiver.apply(written, lines) returned procedure {
+    was_read(written)
+      and waiver.sets_aside(procedure, written, lines)
+      and notes.announces_waivers(printed, procedure)
+      and is_answer_for(printed, procedure, written)
   }
 }
 
 claim never uses Stdout except [io.write_stdout, cli.read, cli.report]
 
-spec fn is_read_from(procedure: Procedure, bytes: [u8]) -> Bool {
-  has_statements_of(procedure, lines_in(bytes))
-    and drops_nothing(procedure)
-    and is_as_written(procedure)
+spec fn was_read(written: Procedure) -> Bool {
+  any io.Reader.read_all(_) returned bytes {
+    has_statements_of(written, lines_in(bytes))
+      and drops_nothing(written)
+      and is_as_written(written)
+  }
 }
 
-// Fails if every plan would rest on when a waived task ends.
-fn check(procedure: Procedure) -> (Outcome, Text) {
-  proved require is_as_written_unless_waived(procedure)
-
-  // A plan is only given once it has passed its check against this very procedure.
-  claim fails or result.0 == :defeated or any plan_text.render(checked) returned text {
-    result.0 == :controllable and result.1 == text and identical(checked.procedure, procedure)
+spec fn is_answer_for(printed: [u8], procedure: Procedure, written: Procedure) -> Bool {
+  any answer(options) returned _ {
+    if options.log is none {
+      any advice.first(asked) returned given {
+        printed == given.text and identical(asked, procedure)
+      }
+    } else {
+      any advice.later(asked, log) returned given {
+        printed == given.text and identical(asked, procedure) and was_logged(log, written)
+      }
+    }
   }
+}
 
-  claim if fails { is_hopeless(procedure) }
-
-  // The lines that are quoted are the procedure's, and what they say defeats every strategy.
-  claim fails or result.0 == :controllable or any verdict.reach(_, _) returned :defeated(found) {
-    culprits = found.culprits
-    conflict_text.quotes(result.1, culprits)
-      and identical(culprits.statements, procedure.statements)
-      and is_as_written(culprits)
-      and is_hopeless(culprits)
-      and is_hopeless(procedure)
-  }
-
-  match verdict.reach(procedure, entries => entries) {
-    :controllable(checked) => (:controllable, plan_text.render(checked))
-    :defeated(found) => (:defeated, conflict_text.render(found))
+spec fn was_logged(log: Logbook, written: Procedure) -> Bool {
+  any io.Reader.read_all(_) returned bytes {
+    log.is_read_from(lines_in(bytes), written.names) and log.has_beginnings(written)
   }
 }
 
@@ -112,7 +80,7 @@ BadNow is Shown {
 }
 
 // Fails if an input can't be read or used.
-fn answer(options: Options) -> (Outcome, Text) {
+fn answer(options: Options) -> Advice {
   now = options.now.map(word => logbook.parse_minute(word)) catch e {
     fail BadNow { message: e.message }
   }
@@ -120,14 +88,9 @@ fn answer(options: Options) -> (Outcome, Text) {
   waived = options.waive.map(word => waiver.parse_line(word))
   written = language.parse(io.reader_or_stdin(options.file.path()).read_all())
   procedure = waiver.apply(written, waived)
-  (some(file), some(minute)) = (options.log, now) else {
-    (outcome, text) = check(procedure)
-    return (outcome, notes.render(notes.of_waivers(procedure), procedure, text))
-  }
-
+  (some(file), some(minute)) = (options.log, now) else return advice.first(procedure)
   log = logbook.parse(io.reader_or_stdin(file.path()).read_all(), written, minute)
-  given = advice.give(procedure, log)
-  (if given.is_on_track { :on_track } else { :off_track }, given.text)
+  advice.later(procedure, log)
 }
 
 fn report(outcome: Outcome, message: Str) -> u8 {
@@ -142,10 +105,14 @@ fn refuse(refusal: waiver.Refusal) -> u8 {
 
 fn main() -> u8 {
   options = cli.read<Options>("deadlines", reject_repeats: true) catch e { return cli.report(e) }
-  (outcome, text) = answer(options) catch e {
+  given = answer(options) catch e {
     return if e is waiver.Refusal(refusal) { refuse(refusal) } else { report(:bad_input, "{e}") }
   }
 
-  io.write_stdout(text) catch e { return report(:lost_output, "the output is incomplete: {e}") }
+  io.write_stdout(given.text) catch e {
+    return report(:lost_output, "the output is incomplete: {e}")
+  }
+
+  outcome: Outcome = if given.is_on_track { :on_track } else { :off_track }
   outcome.exit_code
 }

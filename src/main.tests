@@ -257,10 +257,8 @@ test "a damaged procedure is refused or answered" (position: u16, new_byte: u8?)
   index = Int(position) % source.size
   if new_byte is some(byte) { source[index] = byte } else { source.truncate(index) }
   procedure = language.parse(source) catch _ { return }
-  (outcome, text) = check(procedure)
-  expect text.starts_with(
-    if outcome == :controllable { "Controllable" } else { "Not controllable" }
-  )
+  given = advice.first(procedure)
+  expect given.text.starts_with(if given.is_on_track { "Controllable" } else { "Not controllable" })
 }
 
 test "with an empty log, the windows open now" with scenarios {

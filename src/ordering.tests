@@ -4,7 +4,7 @@ import ./samples { log_of, procedure_with }
 // It's minute 9, the last for the task that ends at b.
 fn answer_with(statements: [Str], log: Str = "") -> Text {
   procedure = procedure_with(["observe a -> b: 5 to 9", statements.join("\n")])
-  advice.give(procedure, log_of("a at 0\n{log}", procedure, 9)).text
+  advice.later(procedure, log_of("a at 0\n{log}", procedure, 9)).text
 }
 
 test "a line orders its events whichever way round it's written" {

@@ -5,7 +5,7 @@ import ./procedure { Event, Minutes, Procedure, Task, start }
 import ./summary
 import ./wording { minutes, span }
 
-pub fn render(checked: CheckedPlan) -> Text {
+pub fn render_first(checked: CheckedPlan) -> Text {
   names = checked.procedure.names
   every_gap = if checked.procedure.waivers.is_empty() { "every gap" } else { "every other gap" }
   var text = "Controllable: keep to every line below, and {every_gap} and deadline will be met.\n\n"
@@ -15,7 +15,7 @@ pub fn render(checked: CheckedPlan) -> Text {
 }
 
 // Words the summary and the plan for a remainder. `events` has its events' places in `whole`.
-pub fn render_rest(checked: CheckedPlan, now: Minutes, whole: Procedure, events: [Event]) -> Text {
+pub fn render_later(checked: CheckedPlan, now: Minutes, whole: Procedure, events: [Event]) -> Text {
   names = checked.procedure.names
   var text = "Ready now: {name_list(summary.ready(checked.entries), names)}\n"
   if summary.due_first(checked.entries) is some(due) {

@@ -29,7 +29,7 @@ fn printed_sheet(procedure: Procedure) -> Sheet? {
 }
 
 fn read_back(checked: CheckedPlan) -> Sheet {
-  read_listing(checked.procedure, render(checked).lines()[2..])
+  read_listing(checked.procedure, render_first(checked).lines()[2..])
 }
 
 fn read_listing(procedure: Procedure, printed: [Str]) -> Sheet {
@@ -417,7 +417,7 @@ type Reply { notes: List<Text>, sheet: Sheet? }
 
 // This also checks that a plan is only about what's to come, and that its summary agrees with it.
 fn ask(procedure: Procedure, position: Position) -> Reply {
-  text = advice.give(procedure, shifts.log_at(position, procedure)).text
+  text = advice.later(procedure, shifts.log_at(position, procedure)).text
   lines = text.lines()
   heading = lines.find_where(line => line.starts_with("Minute ")) else panic("there's no answer")
   notes = lines[..heading].map(line => "{line}")
