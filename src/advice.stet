@@ -5,7 +5,7 @@ import ./logbook { Logbook }
 import ./notes
 import ./ordering
 import ./plan_text
-import ./procedure { Event, Procedure }
+import ./procedure { Procedure }
 import ./remainder
 import ./source { is_as_written, is_as_written_unless_waived }
 import ./strategy { is_hopeless }
@@ -77,7 +77,7 @@ pub fn later(procedure: Procedure, log: Logbook) -> Advice {
   }
 
   // Staff are only told of a conflict if what's left defeats every strategy.
-  claim before describe_conflict(_, _) {
+  claim before conflict_text.render_later(_, _, _) {
     any remainder.of(whole, known) returned rest {
       identical(whole, procedure) and identical(known, log) and is_hopeless(rest.procedure)
     }
@@ -85,18 +85,21 @@ pub fn later(procedure: Procedure, log: Logbook) -> Advice {
 
   found = notes.find(procedure, log)
   ahead = look_ahead(procedure, log)
-  text = notes.render(found, procedure, "Minute {log.now}: {ahead.text}")
+  text = notes.render(found, procedure, ahead.text)
   Advice { is_on_track: ahead.is_on_track and not found.any(note => note.kind == :missed), text }
 }
 
 // This ignores the lines that were missed.
 fn look_ahead(procedure: Procedure, log: Logbook) -> Advice {
   if every event in 0..procedure.names.size { log.has_happened(event) } {
-    return Advice { is_on_track: true, text: "every event has happened.\n" }
+    return Advice { is_on_track: true, text: "Minute {log.now}: every event has happened.\n" }
   }
 
   if procedure.tasks.any(task => notes.is_overdue(task, log)) {
-    return Advice { is_on_track: false, text: "nothing can be promised while a task is overdue.\n" }
+    return Advice {
+      is_on_track: false,
+      text: "Minute {log.now}: nothing can be promised while a task is overdue.\n",
+    }
   }
 
   plan_the_rest(procedure, log)
@@ -108,28 +111,13 @@ fn plan_the_rest(whole: Procedure, log: Logbook) -> Advice {
     rest.procedure,
     entries => ordering.hold_back(entries, rest.events, whole, log),
   ) {
-    :controllable(checked) => {
-      var text = "keep to every line below, and every remaining gap and deadline will be met.\n\n"
-      text.add(plan_text.render_later(checked, log.now, whole, rest.events))
-      Advice { is_on_track: true, text }
+    :controllable(checked) => Advice {
+      is_on_track: true,
+      text: plan_text.render_later(checked, log.now, whole, rest.events),
     }
     :defeated(found) => Advice {
       is_on_track: false,
-      text: describe_conflict(whole.only_lines(Set.of(found.culprits.lines())), log),
+      text: conflict_text.render_later(found, whole, log),
     }
   }
-}
-
-fn describe_conflict(culprits: Procedure, log: Logbook) -> Text {
-  var text = "these lines now defeat every strategy.\n\n"
-  for line in culprits.lines() { text.add("  {culprits.quote(line)}\n") }
-
-  var named = Set<Event>()
-  for gap in culprits.gaps { named.extend([gap.from, gap.to]) }
-  for task in culprits.tasks { named.extend([task.from, task.to]) }
-  for event, record in log.records {
-    if named.has(event) { text.add("  log line {record.line}: {record.statement}\n") }
-  }
-
-  text
 }

@@ -1,6 +1,6 @@
 import random
 import ./game { Position, Solver }
-import ./procedure { Gap, start }
+import ./procedure { Event, Gap, start }
 import ./samples { log_of, procedure_with }
 import ./shifts
 import ./waiver

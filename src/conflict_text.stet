@@ -1,25 +1,60 @@
-// Words a conflict for the person who has to mend the procedure.
+// Words a conflict: in the first answer, in a later one, or as the reason to refuse a waiver.
 import ./argument { Fact, Step }
 import ./conflict { Conflict }
-import ./procedure { Procedure }
+import ./logbook { Logbook }
+import ./procedure { Event, Procedure }
 import ./wording { minutes }
 
 const heading = "Not controllable: these lines defeat every strategy.\n\n"
 
+// This one is for the person who has to mend the procedure, so it has the argument too.
 pub fn render_first(found: Conflict) -> Text {
   claim quotes(result, found.culprits)
 
   culprits = found.culprits
-  lines = culprits.lines()
-  var text: Text = heading
-  for at, line in lines {
-    invariant text == heading.bytes + quotation(culprits, lines[..at])
+  var text = "{heading}{quote_lines(culprits, culprits.lines())}\nWhy:\n"
+  for id, step in found.steps { text.add("  {id + 1}. {describe(culprits, step)}\n") }
 
-    text.add("  {culprits.quote(line)}\n")
+  text
+}
+
+// The conflict is in what's left of `whole`, given the log.
+pub fn render_later(found: Conflict, whole: Procedure, log: Logbook) -> Text {
+  lines = found.culprits.lines()
+  var text = "Minute {log.now}: these lines now defeat every strategy.\n\n"
+  text.add(quote_lines(whole, lines))
+
+  written = whole.only_lines(Set.of(lines))
+  var named = Set<Event>()
+  for gap in written.gaps { named.extend([gap.from, gap.to]) }
+  for task in written.tasks { named.extend([task.from, task.to]) }
+  for event, record in log.records {
+    if named.has(event) { text.add("  log line {record.line}: {record.statement}\n") }
   }
 
-  text.add("\nWhy:\n")
-  for id, step in found.steps { text.add("  {id + 1}. {describe(culprits, step)}\n") }
+  text
+}
+
+// The conflict has a waived task. This is an error message, so it doesn't end with a line break.
+pub fn render_refusal(found: Conflict) -> Text {
+  culprits = found.culprits
+  blamed = culprits.tasks.first_where(task => task.is_waived()) else panic("blank lines had a plan")
+  var text = "line {blamed.line} is a task that hasn't ended, and a plan without it would have "
+  text.add("staff time {culprits.names[blamed.to]}, which they can only observe. ")
+  text.add("These lines stand in the way:\n")
+  text.add(quote_lines(culprits, culprits.lines().filter(line => not culprits.waivers.has(line))))
+  text.trim_suffix("\n")
+}
+
+fn quote_lines(procedure: Procedure, lines: [Int]) -> Text {
+  claim result == quotation(procedure, lines)
+
+  var text = ""
+  for at, line in lines {
+    invariant text == quotation(procedure, lines[..at])
+
+    text.add("  {procedure.quote(line)}\n")
+  }
 
   text
 }

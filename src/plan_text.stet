@@ -17,7 +17,9 @@ pub fn render_first(checked: CheckedPlan) -> Text {
 // Words the summary and the plan for a remainder. `events` has its events' places in `whole`.
 pub fn render_later(checked: CheckedPlan, now: Minutes, whole: Procedure, events: [Event]) -> Text {
   names = checked.procedure.names
-  var text = "Ready now: {name_list(summary.ready(checked.entries), names)}\n"
+  var text = "Minute {now}: keep to every line below, "
+  text.add("and every remaining gap and deadline will be met.\n\n")
+  text.add("Ready now: {name_list(summary.ready(checked.entries), names)}\n")
   if summary.due_first(checked.entries) is some(due) {
     text.add("Due by minute {now + due.latest}, or sooner if a line below says so: ")
     text.add("{name_list(due.events, names)}\n")

@@ -1,6 +1,7 @@
 // Sets aside the lines that staff waive.
 import ./argument { Step }
 import ./conflict { Conflict }
+import ./conflict_text
 import ./procedure { Gap, Procedure, Task }
 import ./source { is_as_written_unless_waived }
 import ./strategy { is_hopeless }
@@ -16,19 +17,7 @@ pub Mistake is Shown {
 pub type Refusal { found: Conflict }
 
 pub Refusal is Shown {
-  fn text(self) -> Text {
-    culprits = @found.culprits
-    blamed =
-      culprits.tasks.first_where(task => task.is_waived()) else panic("blank lines had a plan")
-    var text = "--waive: line {blamed.line} is a task that hasn't ended, and a plan without it "
-    text.add("would have staff time {culprits.names[blamed.to]}, which they can only observe. ")
-    text.add("These lines stand in the way:")
-    for line in culprits.lines() {
-      if not culprits.waivers.has(line) { text.add("\n  {culprits.quote(line)}") }
-    }
-
-    text
-  }
+  fn text(self) -> Text { "--waive: {conflict_text.render_refusal(@found)}" }
 }
 
 // Reads a line's number, as a conflict quotes it.
