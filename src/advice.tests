@@ -1,6 +1,6 @@
 import random
 import ./game { Position, Solver }
-import ./procedure { Event, Gap, start }
+import ./procedure { Event }
 import ./samples { log_of, procedure_with }
 import ./shifts
 import ./waiver
@@ -169,20 +169,8 @@ fn numbers_after(prefix: Str, text: Str) -> List<Int> {
   text.lines().filter_map(line => (try line.strip_prefix(prefix)).cut(':').0.to_int())
 }
 
-// The game needs deadlines, and a conflict may have none. No event has to wait longer than the sum
-// of all that can hold one back, and one that no line names may as well happen now.
 fn can_meet(lines: [Int], procedure: Procedure, position: Position) -> Bool {
-  kept = procedure.only_lines(Set.of(lines))
-  horizon = kept.gaps.sum(gap => max(max(gap.least, -(gap.most else 0)), 0))
-    + kept.tasks.sum(task => task.slow_length())
-  var bounded = copy kept
-  for event in 1..kept.names.size {
-    most = position.now + if is_named(event, lines, procedure) { horizon } else { 0 }
-    bounded.gaps.push(Gap { from: start, to: event, least: 0, most, line: 0 })
-  }
-
-  var solver = Solver.new()
-  solver.staff_can_win(bounded, position)
+  game.is_winnable_in_time(procedure.only_lines(Set.of(lines)), position)
 }
 
 fn is_named(event: Event, lines: [Int], procedure: Procedure) -> Bool {
@@ -229,7 +217,7 @@ test "a waiver is refused just when staff can't win, and its message has no line
   set_time_limit(120s)
   var rng = random.new(1), plans = 0, refusals = 0
   for seed in 0..2_000 {
-    shift = shifts.with_waivers(seed, edit rng)
+    shift = shifts.any_waived_shift(seed, edit rng)
     given = later(shift.procedure, shifts.log_at(shift.position, shift.game)) catch e {
       quoted = numbers_after("  line ", "{e}")
       expect quoted.all(line => not shift.game.waivers.has(line))

@@ -1,18 +1,14 @@
 import random
 import ./plan { Instruction }
+import ./planning { entries_for, with_gaps_that_fit }
 import ./procedure { Event, Task }
 import ./samples { procedure_with }
-import ./tightening
 import ./waiver
 
 const a: Event = 1
 const b: Event = 2
 const c: Event = 3
 const d: Event = 4
-
-fn entries_for(procedure: Procedure) -> List<Entry>? {
-  plan.make(procedure, tightening.tighten(procedure) catch _ { return none })
-}
 
 // Returns whether the procedure's plan still passes once this has changed its entries, which are in
 // the order of their events.
@@ -82,16 +78,12 @@ test "the plan passes after each gap that can be added to a procedure" {
   for seed in 0..1_000 {
     written = samples.parsed(samples.tied_source(seed))
     waived = written.tasks.map(task => task.line).filter(_ => rng.chance(share_waived))
-    all = waiver.apply(written, waived)
-    var procedure = Procedure { ..all, gaps: [] }
-    for gap in all.gaps {
-      procedure.gaps.push(gap)
-      if entries_for(procedure) is some(entries) {
-        expect (seed, gap.line, check(procedure, entries) is not none) == (seed, gap.line, true)
-      } else {
-        procedure.gaps.truncate(procedure.gaps.size - 1)
-      }
-    }
+    _ = with_gaps_that_fit(waiver.apply(written, waived), procedure => {
+      entries = entries_for(procedure) else return false
+      line = procedure.gaps.last()?.line
+      expect (seed, line, check(procedure, entries) is not none) == (seed, line, true)
+      true
+    })
   }
 }
 

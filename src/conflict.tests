@@ -1,5 +1,4 @@
 import ./game
-import ./procedure { Gap, start }
 import ./samples { procedure_with }
 
 fn conflict_in(procedure: Procedure) -> Conflict? { isolate(procedure, try defeat(procedure)) }
@@ -30,31 +29,16 @@ test "one line can be a conflict, since nothing comes before the start" {
   expect culprit_lines(["gap a -> s: at least 1"]) == [3]
 }
 
-// The game needs deadlines, and a conflict may have none. No event has to be later than the sum of
-// all that can hold one back, and one that no line mentions may as well happen at once.
-fn is_winnable_in_time(procedure: Procedure) -> Bool {
-  horizon = procedure.gaps.sum(gap => max(max(gap.least, -(gap.most else 0)), 0))
-    + procedure.tasks.sum(task => task.slow_length())
-  var bounded = procedure
-  for event in 1..procedure.names.size {
-    is_timed = procedure.gaps.any(gap => gap.from == event or gap.to == event)
-      or procedure.tasks.any(task => task.from == event or task.to == event)
-    most = if is_timed { horizon } else { 0 }
-    bounded.gaps.push(Gap { from: start, to: event, least: 0, most, line: 0 })
-  }
-
-  game.is_winnable(bounded)
-}
-
 test "the lines shown defeat every strategy, and no longer do if any one is dropped" {
   set_time_limit(120s)
   for seed in 0..2_000 {
     source = samples.small_source(seed)
     culprits = (conflict_in(samples.parsed(source)) else continue).culprits
-    expect (source, is_winnable_in_time(culprits)) == (source, false)
+    opening = game.opening(culprits)
+    expect (source, game.is_winnable_in_time(culprits, opening)) == (source, false)
     for dropped in culprits.lines() {
       others = culprits.only_lines(Set.of(culprits.lines().filter(line => line != dropped)))
-      expect (source, dropped, is_winnable_in_time(others)) == (source, dropped, true)
+      expect (source, dropped, game.is_winnable_in_time(others, opening)) == (source, dropped, true)
     }
   }
 }

@@ -1,11 +1,7 @@
 // Checks the steps under "Why" as a reader would, from their words and the lines that are quoted.
 import ./procedure { Event, start }
-import ./samples
+import ./samples { named }
 import ./tightening
-
-fn named(procedure: Procedure, name: Str) -> Event {
-  procedure.names.find_where(other => other == name) else panic("no event is named {name}")
-}
 
 fn number(word: Str) -> Int {
   Int(word.trim_suffix(",").trim_suffix(":").parse_digits(10) else panic("{word} isn't a number"))

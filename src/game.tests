@@ -1,6 +1,6 @@
 // A procedure as a game between staff and nature, played a minute at a time. It's written from the
 // spec's words and knows nothing of the tightening rules, so it says what the right answers are.
-import ./procedure { Event, Procedure, Task, start }
+import ./procedure { Event, Gap, Procedure, Task, start }
 
 // The minute at which each event happened, or none if it hasn't yet.
 pub type Times = List<Int?>
@@ -119,4 +119,21 @@ fn Solver.is_safe(edit self, procedure: Procedure, position: Position, move: Mov
 pub fn is_winnable(procedure: Procedure) -> Bool {
   var solver = Solver.new()
   solver.staff_can_win(procedure, opening(procedure))
+}
+
+// The game needs deadlines, and a conflict may have none. No event has to wait longer than the sum
+// of all that can hold one back, and one that no line names may as well happen now.
+pub fn is_winnable_in_time(procedure: Procedure, position: Position) -> Bool {
+  horizon = procedure.gaps.sum(gap => max(max(gap.least, -(gap.most else 0)), 0))
+    + procedure.tasks.sum(task => task.longest else panic("a waived task has no horizon"))
+  var bounded = procedure
+  for event in 1..procedure.names.size {
+    is_timed = procedure.gaps.any(gap => gap.from == event or gap.to == event)
+      or procedure.tasks.any(task => task.from == event or task.to == event)
+    most = position.now + if is_timed { horizon } else { 0 }
+    bounded.gaps.push(Gap { from: start, to: event, least: 0, most, line: 0 })
+  }
+
+  var solver = Solver.new()
+  solver.staff_can_win(bounded, position)
 }

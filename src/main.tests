@@ -810,7 +810,7 @@ test "a refusal may quote a task that isn't waived" with scenarios {
 }
 
 // Works out the answer with waivers from the answer for a file in which those lines are blank.
-fn with_waivers(blanked: CommandResult, source: Str, lines: [Int]) -> CommandResult {
+fn answer_from_blanked(blanked: CommandResult, source: Str, lines: [Int]) -> CommandResult {
   var notes_by_line = lines.map(line => (line, "Waived: line {line}: {source.lines()[line - 1]}\n"))
   var rest = copy blanked.stdout
   for note in blanked.stdout.lines() {
@@ -866,7 +866,7 @@ test "the answer is that for blank lines, unless it plans a waived task's end" w
             refusals += 1
           }
         } else {
-          expect (seed, waived) == (seed, with_waivers(blanked, source, lines))
+          expect (seed, waived) == (seed, answer_from_blanked(blanked, source, lines))
           answers += 1
         }
       }

@@ -1,3 +1,4 @@
+import ./planning { entries_for }
 import ./samples { procedure_with }
 
 const a: Event = 1
@@ -5,13 +6,9 @@ const b: Event = 2
 const c: Event = 3
 const d: Event = 4
 
-fn entries_for(statements: [Str]) -> List<Entry> {
-  procedure = procedure_with(statements)
-  make(procedure, tightening.tighten(procedure) catch _ { panic("the sample is controllable") })
-}
-
 fn entry_for(event: Event, statements: [Str]) -> Entry {
-  entries_for(statements).first_where(entry => entry.event == event) else panic("it has no entry")
+  entries = entries_for(procedure_with(statements)) else panic("the sample is controllable")
+  entries.first_where(entry => entry.event == event) else panic("it has no entry")
 }
 
 fn instructions_for(event: Event, statements: [Str]) -> List<Instruction> {
@@ -32,8 +29,8 @@ test "a window leaves room for a task's longest time" {
 }
 
 test "entries are in the order in which they can happen" {
-  entries =
-    entries_for(["gap d -> c: at least 0", "gap c -> a: at least 1", "gap a -> b: at most 3"])
+  statements = ["gap d -> c: at least 0", "gap c -> a: at least 1", "gap a -> b: at most 3"]
+  entries = entries_for(procedure_with(statements)) else panic("the sample is controllable")
   expect entries.map(entry => entry.event) == [d, c, a, b]
 }
 

@@ -3,10 +3,10 @@
 import random
 import ./advice
 import ./game { Move, Position, Solver, Times }
+import ./planning { crowded_procedure, entries_for, is_controllable }
 import ./procedure { Event, Gap, Procedure, Task }
-import ./samples
+import ./samples { named }
 import ./shifts
-import ./tightening
 import ./waiver
 
 type Line =
@@ -18,10 +18,6 @@ type ShownTask { from: Event, shortest: Int, longest: Int? }
 
 // Each event's window and instructions, and the task that it ends, as read from the text.
 type Sheet { windows: List<(Int, Int?)>, lines: List<List<Line>>, tasks: List<ShownTask?> }
-
-fn entries_for(procedure: Procedure) -> List<Entry>? {
-  plan.make(procedure, tightening.tighten(procedure) catch _ { return none })
-}
 
 fn printed_sheet(procedure: Procedure) -> Sheet? {
   entries = try entries_for(procedure)
@@ -59,10 +55,6 @@ fn read_listing(procedure: Procedure, printed: [Str]) -> Sheet {
   }
 
   sheet
-}
-
-fn named(procedure: Procedure, name: Str) -> Event {
-  procedure.names.find_where(other => other == name) else panic("no event is named {name}")
 }
 
 fn whole(word: Str) -> Int {
@@ -252,23 +244,6 @@ test "a plan for a longer procedure succeeds in random runs" {
     sheet = printed_sheet(procedure) else panic("only gaps that leave a plan were kept")
     for _ in 0..20 { play_at_random(procedure, sheet, edit rng) }
   }
-}
-
-// Keeps each gap that leaves the procedure controllable, so that it ends up only just so.
-fn crowded_procedure(source: Str) -> Procedure {
-  all = samples.parsed(source)
-  var procedure = Procedure { ..all, gaps: [] }
-  for gap in all.gaps {
-    procedure.gaps.push(gap)
-    if not is_controllable(procedure) { procedure.gaps.truncate(procedure.gaps.size - 1) }
-  }
-
-  procedure
-}
-
-fn is_controllable(procedure: Procedure) -> Bool {
-  _ = tightening.tighten(procedure) catch _ { return false }
-  true
 }
 
 // These procedures are too long to play out in full, and many of their events have no deadline. So
@@ -622,7 +597,7 @@ test "a plan with waivers allows just the winning schedules, however long a waiv
   set_time_limit(120s)
   var rng = random.new(1), plans = 0
   for seed in 0..1_000 {
-    shift = shifts.with_waivers(seed, edit rng)
+    shift = shifts.any_waived_shift(seed, edit rng)
     (real, first) = (shift.game, shift.position)
     if first.times.count(time => time is none) > 4 { continue }  // There'd be too many schedules.
     sheet = (ask(shift.procedure, first) catch waiver.Refusal(_) { continue }).sheet else continue

@@ -1,9 +1,9 @@
 import random
 import ./game { Solver }
+import ./planning { is_controllable }
 import ./procedure { max_minutes }
 import ./samples { log_of, procedure_with }
 import ./shifts
-import ./tightening
 
 fn left_of(statements: [Str], log: Str, now: Int) -> Remainder {
   whole = procedure_with(statements)
@@ -57,9 +57,4 @@ test "what's left is controllable just when staff can win from there" {
   }
 
   expect won > 500 and lost > 500
-}
-
-fn is_controllable(procedure: Procedure) -> Bool {
-  _ = tightening.tighten(procedure) catch _ { return false }
-  true
 }

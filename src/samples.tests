@@ -2,7 +2,7 @@
 import random
 import ./language
 import ./logbook { Logbook }
-import ./procedure { Procedure, Task }
+import ./procedure { Event, Procedure, Task }
 
 // The start is `s`, and the other events are `a` to `d`. The statements begin on line 3.
 pub fn source_with(statements: [Str]) -> Text { "start s\nevent a b c d\n{statements.join("\n")}" }
@@ -18,6 +18,10 @@ pub fn open_ended_with(statements: [Str]) -> Procedure {
   var procedure = procedure_with(statements)
   procedure.tasks.push(Task { from: 1, to: 2, shortest: 0, longest: none, line: 0 })
   procedure
+}
+
+pub fn named(procedure: Procedure, name: Str) -> Event {
+  procedure.names.find_where(other => other == name) else panic("no event is named {name}")
 }
 
 pub fn log_of(source: Str, procedure: Procedure, now: Int) -> Logbook {

@@ -72,7 +72,7 @@ pub fn game_for(written: Procedure, waived: [Int], position: Position) -> Proced
 pub data WaivedShift { procedure: Procedure, game: Procedure, position: Position }
 
 // Most deadlines are waived, so that staff can often afford to wait for a waived task.
-pub fn with_waivers(seed: Int, edit rng: random.Rng) -> WaivedShift {
+pub fn any_waived_shift(seed: Int, edit rng: random.Rng) -> WaivedShift {
   written = samples.parsed(samples.small_source(seed))
   lines = written.tasks.map(task => task.line).filter(_ => rng.chance(0.6))
     + written.gaps

@@ -1,5 +1,6 @@
 import random
 import ./game
+import ./planning { is_controllable, with_gaps_that_fit }
 import ./procedure { Gap, Task }
 import ./samples { procedure_with }
 
@@ -8,17 +9,7 @@ const a: Event = 1
 const b: Event = 2
 const c: Event = 3
 
-// A defeat has to come with a sound argument.
-fn passes(procedure: Procedure) -> Bool {
-  _ = tighten(procedure) catch e {
-    expect argument.refutes(procedure, e.steps)
-    return false
-  }
-
-  true
-}
-
-fn is_controllable(statements: [Str]) -> Bool { passes(procedure_with(statements)) }
+fn is_controllable_with(statements: [Str]) -> Bool { is_controllable(procedure_with(statements)) }
 
 test "gaps add up" {
   bounds = tighten(procedure_with(["gap s -> a: 2 to 5", "gap a -> b: 10 to 20", "deadline b: 14"]))
@@ -34,22 +25,22 @@ test "a gap of `at most` puts its events in order, and one of `at least` the oth
 }
 
 test "a deadline has to allow for a task's longest time" {
-  expect is_controllable(["observe a -> b: 5 to 9", "deadline b: 9"])
-  expect not is_controllable(["observe a -> b: 5 to 9", "deadline b: 8"])
-  expect is_controllable(["choose a -> b: 5 to 9", "deadline b: 8"])
+  expect is_controllable_with(["observe a -> b: 5 to 9", "deadline b: 9"])
+  expect not is_controllable_with(["observe a -> b: 5 to 9", "deadline b: 8"])
+  expect is_controllable_with(["choose a -> b: 5 to 9", "deadline b: 8"])
 }
 
 test "a gap can't narrow an observed range" {
-  expect is_controllable(["observe a -> b: 5 to 9", "gap a -> b: 5 to 9"])
-  expect not is_controllable(["observe a -> b: 5 to 9", "gap a -> b: 6 to 9"])
-  expect not is_controllable(["observe a -> b: 5 to 9", "gap a -> b: 5 to 8"])
+  expect is_controllable_with(["observe a -> b: 5 to 9", "gap a -> b: 5 to 9"])
+  expect not is_controllable_with(["observe a -> b: 5 to 9", "gap a -> b: 6 to 9"])
+  expect not is_controllable_with(["observe a -> b: 5 to 9", "gap a -> b: 5 to 8"])
 }
 
 test "staff can react to a task's end, but can't foresee it" {
-  expect is_controllable(["observe a -> b: 5 to 9", "gap b -> c: exactly 1"])
-  expect is_controllable(["observe a -> b: 5 to 9", "gap b -> c: exactly 0"])
-  expect not is_controllable(["observe a -> b: 5 to 9", "gap c -> b: exactly 1"])
-  expect is_controllable(["observe a -> b: 5 to 9", "gap c -> b: 1 to 5"])
+  expect is_controllable_with(["observe a -> b: 5 to 9", "gap b -> c: exactly 1"])
+  expect is_controllable_with(["observe a -> b: 5 to 9", "gap b -> c: exactly 0"])
+  expect not is_controllable_with(["observe a -> b: 5 to 9", "gap c -> b: exactly 1"])
+  expect is_controllable_with(["observe a -> b: 5 to 9", "gap c -> b: 1 to 5"])
 }
 
 test "an event that mustn't be long before a task's end waits for it" {
@@ -58,7 +49,7 @@ test "an event that mustn't be long before a task's end waits for it" {
 }
 
 test "two tasks can't each wait for the other, even if they may take no time" {
-  expect not is_controllable([
+  expect not is_controllable_with([
     "observe a -> b: 0 to 5",
     "observe c -> d: 0 to 5",
     "gap b -> c: at least -2",
@@ -67,8 +58,8 @@ test "two tasks can't each wait for the other, even if they may take no time" {
 }
 
 test "a contradiction of one minute is found at once among huge ranges" {
-  expect not is_controllable(["observe a -> b: 1 to 999999999", "gap c -> b: 1 to 999999998"])
-  expect is_controllable(["observe a -> b: 1 to 999999999", "gap c -> b: 1 to 999999999"])
+  expect not is_controllable_with(["observe a -> b: 1 to 999999999", "gap c -> b: 1 to 999999998"])
+  expect is_controllable_with(["observe a -> b: 1 to 999999999", "gap c -> b: 1 to 999999999"])
 }
 
 test "a task with no longest time is waited for, however loose the gaps that lead to it" {
@@ -76,7 +67,7 @@ test "a task with no longest time is waited for, however loose the gaps that lea
   bounds = tighten(samples.open_ended_with(loose))
   expect bounds.at_most(c, b) == 0 and bounds.at_most(a, b) is none
   limit = each("deadline c: 999999999", "gap c -> a: at least -999999999", "gap a -> b: at least 1")
-  expect not passes(samples.open_ended_with([loose[0], loose[1], limit]))
+  expect not is_controllable(samples.open_ended_with([loose[0], loose[1], limit]))
 }
 
 test "the verdict is that of playing out every strategy" {
@@ -86,7 +77,7 @@ test "the verdict is that of playing out every strategy" {
     source = samples.small_source(seed)
     procedure = samples.parsed(source)
     expected = game.is_winnable(procedure)
-    expect (source, passes(procedure)) == (source, expected)
+    expect (source, is_controllable(procedure)) == (source, expected)
     if expected { winnable += 1 }
   }
 
@@ -100,18 +91,17 @@ test "huge ranges that nearly tie are settled in few steps" {
   var rng = random.new(1)
   for seed in 0..300 {
     all = samples.parsed(samples.overcrowded_source(seed))
-    var procedure = Procedure { names: all.names }
+    var huge = Procedure { names: all.names }
     for task in all.tasks {
       (shortest, longest) =
         (task.shortest * 50_000_000, task.slow_length() * 50_000_000 + rng.below(3))
-      procedure.tasks.push(Task { ..task, shortest, longest })
+      huge.tasks.push(Task { ..task, shortest, longest })
     }
 
     for gap in all.gaps {
-      procedure.gaps.push(Gap { ..gap, least: gap.least * 50_000_000 + rng.between(-2, 2) })
-      if not passes(procedure) { procedure.gaps.truncate(procedure.gaps.size - 1) }
+      huge.gaps.push(Gap { ..gap, least: gap.least * 50_000_000 + rng.between(-2, 2) })
     }
 
-    expect tighten(procedure).steps.size < 1_000
+    expect tighten(with_gaps_that_fit(huge, is_controllable)).steps.size < 1_000
   }
 }
