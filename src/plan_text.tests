@@ -3,6 +3,7 @@
 import random
 import ./game { Move, Position, Solver, Times }
 import ./planning { crowded_procedure, entries_for, is_controllable }
+import ./players
 import ./printout {
   Line, Printout, Reply, ask, between, first_printout, has_passed, read_back, task_as_written,
 }
@@ -11,97 +12,14 @@ import ./samples
 import ./shifts
 import ./waiver
 
-// Returns every way that the game can end if staff only make these moves.
-fn endings(procedure: Procedure, moves: fn(Position) -> List<Move>) -> Set<Times> {
-  endings_among(reachable(procedure, game.opening(procedure), moves))
-}
-
-fn endings_among(positions: Set<Position>) -> Set<Times> {
-  Set.of(positions.keys().filter(position => position.is_over()).map(position => position.times))
-}
-
-// Returns every position that these moves can lead to. Staff must always have one, and never lose.
-fn reachable(
-  procedure: Procedure,
-  first: Position,
-  moves: fn(Position) -> List<Move>,
-) -> Set<Position> {
-  var seen = Set<Position>()
-  var pending: List<Position> = [first]
-  while pending.pop() is some(position) {
-    if seen.has(position) { continue }
-    seen.add(position)
-    if game.is_lost(procedure, position) { panic("lost at {position} in {procedure}") }
-    if position.is_over() { continue }
-    var next = game.natures_choices(procedure, position)
-    if next.is_empty() { next = moves(position).map(move => position.after(move)) }
-
-    // Once all is quiet, waiting leads nowhere new, and is only a way forward if a task is running.
-    if game.is_quiet(procedure, position) and next.any(other => other.now > position.now) {
-      next.retain(other => other.now == position.now)
-      if not game.running_tasks(procedure, position).is_empty() { next.push(position) }
-    }
-
-    if next.is_empty() { panic("stuck at {position} in {procedure}") }
-    pending.append(next)
-  }
-
-  seen
-}
-
 test "a plan allows just the schedules of winning strategies, and its windows are exact" {
   set_time_limit(120s)
   for seed in 0..5_000 {
-    source = samples.small_source(seed)
-    procedure = samples.parsed(source)
+    procedure = samples.parsed(samples.small_source(seed))
     printout = first_printout(procedure) else continue
-    var solver = Solver.new()
-    winning = endings(
-      procedure,
-      position => game.staff_moves(procedure, position)
-        .filter(move => solver.staff_can_win(procedure, position.after(move))),
-    )
-    allowed = endings(procedure, position => printout.allowed_moves(procedure, position))
-    expect (source, allowed) == (source, winning)
-    for event, (earliest, latest) in printout.windows {
-      times = winning.filter_map(ending => ending[event])
-      expect times.min() == earliest and times.max() == latest
-    }
+    expect printout.windows[start] == (0, 0)
+    players.expect_just_winning_schedules(procedure, game.opening(procedure), printout)
   }
-}
-
-// Staff and nature each lean one way for a whole run, since the extremes are where plans break.
-fn play_at_random(procedure: Procedure, printout: Printout, edit rng: random.Rng) {
-  patience = rng.choice([0.0, 0.5, 0.95]) else panic("there are choices")
-  lengths = procedure.tasks.map(task => match rng.below(3) {
-    0 => task.shortest
-    1 => task.slow_length()
-    else => rng.between(task.shortest, task.slow_length())
-  })
-
-  var position = game.opening(procedure)
-  while not position.is_over() {
-    position = position.after(next_move(procedure, printout, position, lengths, patience, edit rng))
-    expect not game.is_lost(procedure, position)
-  }
-}
-
-fn next_move(
-  procedure: Procedure,
-  printout: Printout,
-  position: Position,
-  lengths: [Int],
-  patience: F64,
-  edit rng: random.Rng,
-) -> Move {
-  for id, task in procedure.tasks {
-    is_running = position.times[task.to] is none
-    if is_running and has_passed(position, task.from, lengths[id]) { return :act(task.to) }
-  }
-
-  moves = printout.allowed_moves(procedure, position)
-  if moves.has(:let_a_minute_pass) and rng.chance(patience) { return :let_a_minute_pass }
-  rng.choice(moves) else panic("stuck at {position} in {procedure}")
 }
 
 test "a plan for a longer procedure succeeds in random runs" {
@@ -110,7 +28,7 @@ test "a plan for a longer procedure succeeds in random runs" {
   for seed in 0..100 {
     procedure = crowded_procedure(samples.overcrowded_source(seed))
     printout = first_printout(procedure) else panic("only gaps that leave a plan were kept")
-    for _ in 0..20 { play_at_random(procedure, printout, edit rng) }
+    for _ in 0..20 { players.play_at_random(procedure, printout, edit rng) }
   }
 }
 
@@ -122,7 +40,7 @@ test "a plan for a longer procedure forbids nothing safe" {
   for seed in 0..1_000 {
     procedure = crowded_procedure(samples.tied_source(seed))
     printout = first_printout(procedure) else panic("only gaps that leave a plan were kept")
-    ending = play_safely(procedure, edit rng)
+    ending = players.play_safely(procedure, edit rng)
     for event, lines in printout.lines {
       time = ending.times[event] else panic("the game is over")
       broken = lines.filter(
@@ -137,47 +55,6 @@ test "a plan for a longer procedure forbids nothing safe" {
       expect not is_controllable(Procedure { ..procedure, gaps: procedure.gaps + [later] })
     }
   }
-}
-
-// Plays a whole game at random, with no plan, making only safe moves.
-fn play_safely(procedure: Procedure, edit rng: random.Rng) -> Position {
-  var position = game.opening(procedure)
-  while not position.is_over() {
-    var choices = game.natures_choices(procedure, position)
-    if choices.is_empty() {
-      choices = game.staff_moves(procedure, position)
-        .map(move => position.after(move))
-        .filter(next => is_controllable(left_to_do(procedure, next)))
-    }
-
-    position = rng.choice(choices) else panic("no move is safe at {position} in {procedure}")
-  }
-
-  position
-}
-
-// What has happened is fixed, the rest can't be before now, and a running task can't have ended.
-fn left_to_do(procedure: Procedure, position: Position) -> Procedure {
-  var rest = Procedure { names: procedure.names, gaps: procedure.gaps }
-  for event in 1..procedure.names.size {
-    time = position.times[event]
-    rest.gaps.push(Gap {
-      from: start,
-      to: event,
-      least: time else position.now,
-      most: time,
-      line: 0,
-    })
-  }
-
-  for task in procedure.tasks {
-    if position.times[task.to] is not none { continue }
-    soonest_end = position.now + if position.still_running.has(task.to) { 1 } else { 0 }
-    shortest = max(task.shortest, soonest_end - (position.times[task.from] else soonest_end))
-    rest.tasks.push(Task { ..task, shortest })
-  }
-
-  rest
 }
 
 // The proofs are about a plan's entries, so this is what ties them to the text.
@@ -219,8 +96,7 @@ test "a damaged plan that passes its check can't be lost, and never leaves staff
       var damaged = copy entries
       damage(edit damaged[rng.below(entries.size)], procedure, edit rng)
       if audit.check(procedure, damaged) is some(checked) {
-        printout = read_back(checked)
-        _ = endings(procedure, position => printout.allowed_moves(procedure, position))
+        _ = players.play_out(procedure, game.opening(procedure), read_back(checked))
         if damaged != entries { passed += 1 }
       } else {
         refused += 1
@@ -257,25 +133,7 @@ test "whatever has happened, a later plan allows just the schedules of winning s
     procedure = shifts.small_procedure(seed)
     first = shifts.any_position(procedure, edit rng)
     printout = ask(procedure, first).printout else continue
-    kept = shifts.without_missed(procedure, first)
-    var solver = Solver.new()
-    winning = endings_among(
-      reachable(
-        kept,
-        first,
-        position => game.staff_moves(kept, position)
-          .filter(move => solver.staff_can_win(kept, position.after(move))),
-      )
-    )
-    allowed =
-      endings_among(reachable(kept, first, position => printout.allowed_moves(kept, position)))
-    expect (seed, first, allowed) == (seed, first, winning)
-    for event, (earliest, latest) in printout.windows {
-      if first.times[event] is not none { continue }
-      times = winning.filter_map(ending => ending[event])
-      expect times.min() == earliest and times.max() == latest
-    }
-
+    players.expect_just_winning_schedules(shifts.without_missed(procedure, first), first, printout)
     plans += 1
   }
 
@@ -328,28 +186,20 @@ test "an event that the lines put after a running task's end isn't ready, and no
   expect held > 50
 }
 
-fn expect_no_news(procedure: Procedure, first: Position, reply: Reply) {
-  printout = reply.printout else return
-  kept = shifts.without_missed(procedure, first)
-  for position in reachable(kept, first, reached => printout.allowed_moves(kept, reached)) {
-    again = ask(procedure, position)
-    expect (position, again.notes) == (position, reply.notes)
-    expect again.printout is not none or position.is_over()
-  }
-}
-
 test "asking again, anywhere that a plan can lead, brings no new note and no conflict" {
   set_time_limit(120s)
   var rng = random.new(1)
   for seed in 0..200 {
     procedure = shifts.small_procedure(seed)
-    expect_no_news(procedure, game.opening(procedure), Reply {
-      notes: [],
-      printout: first_printout(procedure),
-    })
-
     later = shifts.any_position(procedure, edit rng)
-    expect_no_news(procedure, later, ask(procedure, later))
+    for (first, reply) in [
+      (game.opening(procedure), Reply { notes: [], printout: first_printout(procedure) }),
+      (later, ask(procedure, later)),
+    ] {
+      printout = reply.printout else continue
+      positions = players.play_out(shifts.without_missed(procedure, first), first, printout)
+      players.expect_no_news(procedure, positions, reply)
+    }
   }
 }
 
@@ -390,13 +240,8 @@ test "a plan with waivers meets every other line, whenever a waived task ends" {
     reply = ask(procedure, first) catch waiver.Refusal(_) { continue }
     printout = reply.printout else continue
     real = shifts.game_for(written, lines, first)
-    for position in reachable(real, first, reached => printout.allowed_moves(real, reached)) {
-      if not rng.chance(0.05) { continue }
-      again = ask(procedure, position)
-      expect (seed, position, again.notes) == (seed, position, reply.notes)
-      expect again.printout is not none or position.is_over()
-    }
-
+    positions = players.play_out(real, first, printout).filter(_ => rng.chance(0.05))
+    players.expect_no_news(procedure, positions, reply)
     plans += 1
     if real.tasks.any(task => lines.has(task.line) and first.times[task.to] is none) {
       with_open_task += 1
@@ -415,23 +260,11 @@ test "a plan with waivers allows just the winning schedules, however long a waiv
     if first.times.count(time => time is none) > 4 { continue }  // There'd be too many schedules.
     printout =
       (ask(shift.procedure, first) catch waiver.Refusal(_) { continue }).printout else continue
-    var solver = Solver.new()
-    winning = endings_among(
-      reachable(
-        real,
-        first,
-        position => game.staff_moves(real, position)
-          .filter(move => solver.staff_can_win(real, position.after(move))),
-      )
-    )
-    allowed =
-      endings_among(reachable(real, first, position => printout.allowed_moves(real, position)))
-    expect (seed, first, allowed) == (seed, first, winning)
-    for event, (earliest, latest) in printout.windows {
-      if first.times[event] is not none { continue }
-      times = winning.filter_map(ending => ending[event])
-      expect times.min() == earliest and (latest is none or times.max() == latest)
-      expect (printout.tasks[event] is not none) == game.is_observed(real, event)
+    players.expect_just_winning_schedules(real, first, printout, windows_may_stay_open: true)
+    for event, time in first.times {
+      if time is none {
+        expect (printout.tasks[event] is not none) == game.is_observed(real, event)
+      }
     }
 
     plans += 1
