@@ -1,5 +1,8 @@
 import random
 import ./game { Position, Solver }
+import ./planning { crowded_procedure }
+import ./players
+import ./printout { Reply, ask, first_printout }
 import ./procedure { Event }
 import ./samples { log_of, procedure_with }
 import ./shifts
@@ -236,4 +239,59 @@ test "a waiver is refused just when staff can't win, and its message has no line
   }
 
   expect plans > 500 and refusals > 200
+}
+
+test "whatever has happened, a later plan allows just the schedules of winning strategies" {
+  set_time_limit(120s)
+  var rng = random.new(1), plans = 0
+  for seed in 0..5_000 {
+    procedure = shifts.small_procedure(seed)
+    first = shifts.any_position(procedure, edit rng)
+    printout = ask(procedure, first).printout else continue
+    players.expect_just_winning_schedules(shifts.without_missed(procedure, first), first, printout)
+    plans += 1
+  }
+
+  expect plans > 1_000
+}
+
+test "asking again, anywhere that a plan can lead, brings no new note and no conflict" {
+  set_time_limit(120s)
+  var rng = random.new(1)
+  for seed in 0..200 {
+    procedure = shifts.small_procedure(seed)
+    later = shifts.any_position(procedure, edit rng)
+    for (first, reply) in [
+      (game.opening(procedure), Reply { notes: [], printout: first_printout(procedure) }),
+      (later, ask(procedure, later)),
+    ] {
+      printout = reply.printout else continue
+      positions = players.play_out(shifts.without_missed(procedure, first), first, printout)
+      players.expect_no_news(procedure, positions, reply)
+    }
+  }
+}
+
+test "staff who ask after every move of a longer procedure may keep their plan or take the new one" {
+  set_time_limit(120s)
+  var rng = random.new(1)
+  for seed in 0..500 {
+    procedure = crowded_procedure(samples.tied_source(seed))
+    var printout = first_printout(procedure) else panic("only gaps that leave a plan were kept")
+    var position = game.opening(procedure)
+    while not position.is_over() {
+      reply = ask(procedure, position)
+      expect (seed, reply.notes) == (seed, [])
+      newer = reply.printout else panic("no plan at {position} in {procedure}")
+      if rng.chance(0.3) { printout = newer }
+      var choices = game.natures_choices(procedure, position)
+      if choices.is_empty() {
+        choices = printout.allowed_moves(procedure, position).map(move => position.after(move))
+      }
+
+      position = rng.choice(choices) else panic("stuck at {position} in {procedure}")
+    }
+
+    expect not game.is_lost(procedure, position) and ask(procedure, position).notes.is_empty()
+  }
 }

@@ -1,6 +1,9 @@
 import random
+import ./game
 import ./plan { Instruction }
 import ./planning { entries_for, with_gaps_that_fit }
+import ./players
+import ./printout { read_back }
 import ./procedure { Event, Task }
 import ./samples { procedure_with }
 import ./waiver
@@ -122,4 +125,45 @@ test "a plan can't give up waiting for a task with no longest time, or close its
   }
 
   expect check(procedure, entries) is none
+}
+
+// The game knows nothing of following.stet, so this tests the definitions that the proofs rest on.
+test "a damaged plan that passes its check can't be lost, and never leaves staff stuck" {
+  set_time_limit(120s)
+  var rng = random.new(1), passed = 0, refused = 0
+  for seed in 0..5_000 {
+    procedure = samples.parsed(samples.small_source(seed))
+    entries = entries_for(procedure) else continue
+    for _ in 0..10 {
+      var damaged = copy entries
+      damage(edit damaged[rng.below(entries.size)], procedure, edit rng)
+      if check(procedure, damaged) is some(checked) {
+        _ = players.play_out(procedure, game.opening(procedure), read_back(checked))
+        if damaged != entries { passed += 1 }
+      } else {
+        refused += 1
+      }
+    }
+  }
+
+  expect passed > 1_000 and refused > 1_000
+}
+
+fn damage(edit entry: Entry, procedure: Procedure, edit rng: random.Rng) {
+  :chosen(given) = entry.timing else return
+  var instructions = copy given
+  if not instructions.is_empty() and rng.chance(0.5) { instructions.remove(rng.below(given.size)) }
+  anchor = rng.below(procedure.names.size)
+  minutes = rng.below(4)
+  match rng.below(7) {
+    0 => entry.earliest = max(entry.earliest + rng.between(-1, 1), 0)
+    1 => entry.latest = entry.latest.map(latest => max(latest + rng.between(-1, 1), 0))
+    2 => instructions.push(:after(anchor, minutes, none))
+    3 => instructions.push(:after(anchor, minutes, minutes + rng.below(3)))
+    4 => instructions.push(:within(anchor, minutes))
+    5 => if rng.choice(procedure.tasks) is some(task) { instructions.push(:wait(task, minutes)) }
+    else => {}
+  }
+
+  entry.timing = :chosen(instructions)
 }

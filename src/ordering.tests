@@ -1,5 +1,8 @@
+import random
 import ./advice
+import ./printout { ask }
 import ./samples { log_of, procedure_with }
+import ./shifts
 
 // It's minute 9, the last for the task that ends at b.
 fn answer_with(statements: [Str], log: Str = "") -> Text {
@@ -53,4 +56,50 @@ test "an event waits for each such end, among its other lines" {
   ])
   lines = "  not before b\n  if c happens first, at most 3 minutes after it\n  not before d\n"
   expect text.contains("e: do from minute 9 to 23\n{lines}")
+}
+
+// Returns the events that a chain of lines, each of which orders two, puts at or after this one.
+fn ordered_after(first: Event, procedure: Procedure) -> Set<Event> {
+  var later = Set.of([first])
+  for _ in procedure.names {
+    for task in procedure.tasks {
+      if later.has(task.from) { later.add(task.to) }
+    }
+
+    for gap in procedure.gaps {
+      if later.has(gap.from) and gap.least >= 0 { later.add(gap.to) }
+      if later.has(gap.to) and gap.most is some(most) and most <= 0 { later.add(gap.from) }
+    }
+  }
+
+  later
+}
+
+// The game can't show this, since there a task in its last minute ends before staff get their turn.
+test "an event that the lines put after a running task's end isn't ready, and no other is held" {
+  set_time_limit(120s)
+  var rng = random.new(1), held = 0
+  for seed in 0..3_000 {
+    procedure = shifts.small_procedure(seed)
+    for _ in 0..15 {
+      position = shifts.any_position(procedure, edit rng)
+      printout = ask(procedure, position).printout else continue
+      moves = printout.allowed_moves(procedure, position)
+      for task in procedure.tasks {
+        (some(began), none) = (position.times[task.from], position.times[task.to]) else continue
+        later = ordered_after(task.to, shifts.without_missed(procedure, position))
+        expect (seed, position, later.any(event => moves.has(:act(event))))
+          == (seed, position, false)
+
+        if task.longest != position.now - began { continue }
+        for event, lines in printout.lines {
+          if not lines.has(:not_before(task.to, 0)) { continue }
+          expect later.has(event) and printout.windows[event].0 == position.now
+          held += 1
+        }
+      }
+    }
+  }
+
+  expect held > 50
 }

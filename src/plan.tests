@@ -1,4 +1,9 @@
-import ./planning { entries_for }
+import random
+import ./game { Position }
+import ./planning { crowded_procedure, entries_for, is_controllable }
+import ./players
+import ./printout { first_printout }
+import ./procedure { Gap }
 import ./samples { procedure_with }
 
 const a: Event = 1
@@ -60,4 +65,49 @@ test "what comes before a task with no longest time is told nothing about its en
   procedure = samples.open_ended_with(["gap d -> a: at least 0", "observe b -> c: at most 10"])
   timings = make(procedure, tightening.tighten(procedure)).map(entry => (entry.event, entry.timing))
   expect timings[..2] == [(d, :chosen([])), (a, :chosen([:after(d, 0, none)]))]
+}
+
+test "a plan allows just the schedules of winning strategies, and its windows are exact" {
+  set_time_limit(120s)
+  for seed in 0..5_000 {
+    procedure = samples.parsed(samples.small_source(seed))
+    printout = first_printout(procedure) else continue
+    expect printout.windows[start] == (0, 0)
+    players.expect_just_winning_schedules(procedure, game.opening(procedure), printout)
+  }
+}
+
+test "a plan for a longer procedure succeeds in random runs" {
+  set_time_limit(120s)
+  var rng = random.new(1)
+  for seed in 0..100 {
+    procedure = crowded_procedure(samples.overcrowded_source(seed))
+    printout = first_printout(procedure) else panic("only gaps that leave a plan were kept")
+    for _ in 0..20 { players.play_at_random(procedure, printout, edit rng) }
+  }
+}
+
+// These procedures are too long to play out in full, and many of their events have no deadline. So
+// a move counts as safe if what's left to do is controllable.
+test "a plan for a longer procedure forbids nothing safe" {
+  set_time_limit(120s)
+  var rng = random.new(1)
+  for seed in 0..1_000 {
+    procedure = crowded_procedure(samples.tied_source(seed))
+    printout = first_printout(procedure) else panic("only gaps that leave a plan were kept")
+    ending = players.play_safely(procedure, edit rng)
+    for event, lines in printout.lines {
+      time = ending.times[event] else panic("the game is over")
+      broken = lines.filter(
+        line => line.holds_back(Position { ..ending, now: time })
+          or line.is_due(Position { ..ending, now: time - 1 })
+      )
+      expect (seed, event, broken) == (seed, event, [])
+
+      // Random play would seldom wait long enough to find a window that needn't close at all.
+      latest = printout.windows[event].1 else continue
+      later = Gap { from: start, to: event, least: latest + 1, most: none, line: 0 }
+      expect not is_controllable(Procedure { ..procedure, gaps: procedure.gaps + [later] })
+    }
+  }
 }

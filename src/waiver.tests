@@ -1,4 +1,9 @@
+import random
+import ./game
+import ./players
+import ./printout { ask }
 import ./samples { procedure_with }
+import ./shifts
 
 const statements: List<Text> = [
   "observe a -> b: 5 to 9",
@@ -38,4 +43,49 @@ test "a line's number is written as a conflict quotes it" {
   expect parse_line("6") == 6 and parse_line("120") == 120
   word = each("", "0", "-6", "+6", "06", "6.0", "3,6", " 6", "six", "99999999999999999999")
   expect parse_line(word) fails Mistake { .. }
+}
+
+test "a plan with waivers meets every other line, whenever a waived task ends" {
+  set_time_limit(120s)
+  var rng = random.new(1), plans = 0, with_open_task = 0
+  for seed in 0..600 {
+    written = shifts.small_procedure(seed)
+
+    // The second deadlines stay, so that the game ends.
+    lines = samples.parsed(samples.small_source(seed)).lines().filter(_ => rng.chance(0.5))
+    procedure = apply(written, lines)
+    first = shifts.any_position(written, edit rng)
+    reply = ask(procedure, first) catch Refusal(_) { continue }
+    printout = reply.printout else continue
+    real = shifts.game_for(written, lines, first)
+    positions = players.play_out(real, first, printout).filter(_ => rng.chance(0.05))
+    players.expect_no_news(procedure, positions, reply)
+    plans += 1
+    if real.tasks.any(task => lines.has(task.line) and first.times[task.to] is none) {
+      with_open_task += 1
+    }
+  }
+
+  expect plans > 150 and with_open_task > 20
+}
+
+test "a plan with waivers allows just the winning schedules, however long a waived task takes" {
+  set_time_limit(120s)
+  var rng = random.new(1), plans = 0
+  for seed in 0..1_000 {
+    shift = shifts.any_waived_shift(seed, edit rng)
+    (real, first) = (shift.game, shift.position)
+    if first.times.count(time => time is none) > 4 { continue }  // There'd be too many schedules.
+    printout = (ask(shift.procedure, first) catch Refusal(_) { continue }).printout else continue
+    players.expect_just_winning_schedules(real, first, printout, windows_may_stay_open: true)
+    for event, time in first.times {
+      if time is none {
+        expect (printout.tasks[event] is not none) == game.is_observed(real, event)
+      }
+    }
+
+    plans += 1
+  }
+
+  expect plans > 300
 }
