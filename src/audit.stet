@@ -5,7 +5,7 @@ import ./limits { Network, Reach, all_kept }
 import ./plan { Entry }
 import ./plan_limits
 import ./procedure { Procedure }
-import ./readiness
+import ./never_stuck
 import ./sheet { Sheet, can_be_followed, covers, lines_are_the_entries }
 import ./strategy { Run }
 
@@ -28,7 +28,7 @@ pub fn check(procedure: Procedure, take entries: List<Entry>) -> CheckedPlan? {
   }
 
   sheet = try Sheet.of(procedure, entries)
-  if not readiness.is_never_stuck(sheet) or not keeps_its_promises(sheet) { return none }
+  if not never_stuck.is_certain(sheet) or not keeps_its_promises(sheet) { return none }
   proof can_be_followed(sheet)
   prove every run: Run {
     if follows(run, procedure, entries) {

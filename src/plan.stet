@@ -81,16 +81,16 @@ fn Planner.precedes(self, anchor: Event, event: Event) -> Bool {
 fn Planner.is_chosen(self, event: Event) -> Bool { @causes[event] is none }
 
 fn Planner.instructions(self, event: Event, earliest: Elapsed) -> List<Instruction> {
-  lower = @lower_limits(event, earliest)
-  upper = @upper_limits(event)
+  lower = @lower_offsets(event, earliest)
+  upper = @upper_offsets(event)
   waits = @waits(event, lower)
   var instructions = List<Instruction>()
-  for anchor in 1..@causes.size {  // The window has the limits that count from the start.
-    most = upper.first_where(limit => limit.anchor == anchor)?.minutes
+  for anchor in 1..@causes.size {  // The window has the offsets that count from the start.
+    most = upper.first_where(offset => offset.anchor == anchor)?.minutes
     if @precedes(anchor, event) and @least_after(anchor, event) is some(least) {
       is_waited_for =
         waits.any(wait => wait is :wait(task, _) and task.from == anchor and least <= task.shortest)
-      is_needed = lower.any(limit => limit.anchor == anchor) and not is_waited_for
+      is_needed = lower.any(offset => offset.anchor == anchor) and not is_waited_for
       if is_needed or most is not none { instructions.push(:after(anchor, least, most)) }
     } else if most is some(minutes) {
       instructions.push(:within(anchor, minutes))
@@ -101,69 +101,69 @@ fn Planner.instructions(self, event: Event, earliest: Elapsed) -> List<Instructi
 }
 
 // Returns the offsets that the event mustn't come before, less those that others imply.
-fn Planner.lower_limits(self, event: Event, earliest: Elapsed) -> List<Offset> {
-  var limits: List<Offset> = [Offset { anchor: start, minutes: earliest }]
+fn Planner.lower_offsets(self, event: Event, earliest: Elapsed) -> List<Offset> {
+  var offsets: List<Offset> = [Offset { anchor: start, minutes: earliest }]
   for anchor in 1..@causes.size {
     if @precedes(anchor, event) and @least_after(anchor, event) is some(minutes) {
-      limits.push(Offset { anchor, minutes })
+      offsets.push(Offset { anchor, minutes })
     }
   }
 
-  @essential(limits, (kept, other) => @is_no_later(other, kept))
+  @essential(offsets, (kept, other) => @is_no_later(other, kept))
 }
 
 // Returns the offsets that the event mustn't come after, less those that others imply.
-fn Planner.upper_limits(self, event: Event) -> List<Offset> {
-  var limits = List<Offset>()
+fn Planner.upper_offsets(self, event: Event) -> List<Offset> {
+  var offsets = List<Offset>()
   for anchor in 0..@causes.size {
     minutes = Elapsed.of(@bounds.at_most(anchor, event) else continue) else continue
 
-    // Staff get no notice of a limit of 0, so where they can, they have the anchor wait instead.
+    // Staff get no notice of an offset of 0, so where they can, they have the anchor wait instead.
     is_left_to_anchor = minutes == 0 and @is_chosen(anchor) and not @precedes(anchor, event)
-    if @can_anchor(anchor) and not is_left_to_anchor { limits.push(Offset { anchor, minutes }) }
+    if @can_anchor(anchor) and not is_left_to_anchor { offsets.push(Offset { anchor, minutes }) }
   }
 
-  @essential(limits, (kept, other) => @is_no_later(kept, other))
-    .filter(limit => not @is_met_by_beginning(limit, event))
+  @essential(offsets, (kept, other) => @is_no_later(kept, other))
+    .filter(offset => not @is_met_by_beginning(offset, event))
 }
 
 // A waived task may take no time, but that needs no word to an event that it can't begin without.
-fn Planner.is_met_by_beginning(self, limit: Offset, event: Event) -> Bool {
-  @causes[limit.anchor] is some(task) and task.is_waived() and @is_within(task.from, event, 0)
+fn Planner.is_met_by_beginning(self, offset: Offset, event: Event) -> Bool {
+  @causes[offset.anchor] is some(task) and task.is_waived() and @is_within(task.from, event, 0)
 }
 
 fn Planner.is_no_later(self, first: Offset, second: Offset) -> Bool {
   @is_within(second.anchor, first.anchor, second.minutes - first.minutes)
 }
 
-// Leaves out each limit that another implies. Of two that imply each other, it keeps the start's,
+// Leaves out each offset that another implies. Of two that imply each other, it keeps the start's,
 // which the window shows anyway, or else the one with the nearer anchor, or the one that leads.
 fn Planner.essential(
   self,
-  take limits: List<Offset>,
+  take offsets: List<Offset>,
   implies: fn(Offset, Offset) -> Bool,
 ) -> List<Offset> {
-  limits.sort_by(limit => (limit.anchor != start, limit.minutes, @is_chosen(limit.anchor)))
+  offsets.sort_by(offset => (offset.anchor != start, offset.minutes, @is_chosen(offset.anchor)))
   var kept = List<Offset>()
-  for limit in limits {
-    if kept.any(other => implies(other, limit)) { continue }
-    kept.retain(other => not implies(limit, other))
-    kept.push(limit)
+  for offset in offsets {
+    if kept.any(other => implies(other, offset)) { continue }
+    kept.retain(other => not implies(offset, other))
+    kept.push(offset)
   }
 
   kept
 }
 
-// Returns the event's waits, less those that are over once its lower limits have passed.
+// Returns the event's waits, less those that are over once its lower offsets have passed.
 fn Planner.waits(self, event: Event, lower: [Offset]) -> List<Instruction> {
   var waits = List<Instruction>()
   for id, task in @procedure.tasks {
-    longest = task.longest else continue  // A waived task's end is among the lower limits instead.
+    longest = task.longest else continue  // A waived task's end is among the lower offsets instead.
     minutes = min(@bounds.wait(event, id) else continue, longest)
     is_implied = minutes <= task.shortest
       or lower.any(
-        limit => @bounds.wait(limit.anchor, id) is some(waited)
-          and waited + limit.minutes >= minutes
+        offset => @bounds.wait(offset.anchor, id) is some(waited)
+          and waited + offset.minutes >= minutes
       )
     if not is_implied { waits.push(:wait(task, minutes)) }
   }

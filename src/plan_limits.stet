@@ -49,7 +49,7 @@ pub fn due(sheet: Sheet) -> List<Limit> {
   claim every run: Run {
     every limit in result {
       if sheet.is_followed(run)
-          and sheet.is_ready(run, limit.to, run.time(limit.from) + limit.at_most) {
+          and sheet.allows(run, limit.to, run.time(limit.from) + limit.at_most) {
         limit.is_kept(run)
       }
     }

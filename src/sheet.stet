@@ -68,7 +68,7 @@ pub spec fn Sheet.is_followed(self, run: Run) -> Bool {
 }
 
 // Returns whether no line holds the event back at this minute.
-pub spec fn Sheet.is_ready(self, run: Run, event: Event, now: Int) -> Bool {
+pub spec fn Sheet.allows(self, run: Run, event: Event, now: Int) -> Bool {
   event < @lines.size and every line in @lines[event] { not holds_back(line, run, now) }
 }
 

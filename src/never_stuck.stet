@@ -4,7 +4,7 @@
 // Suppose that a limit is the first to be missed. Until it falls due, all has gone to plan, so each
 // chain of limits that ends by then has been kept. It's enough that such chains show that all the
 // event waits for has come. Limits that fall due in the same minute are taken in order of `levels`.
-part proofs/readiness
+part proofs/never_stuck
 
 import ./following { holds_back }
 import ./limits { Limit, Network, Reach, all_kept }
@@ -14,7 +14,7 @@ import ./procedure { Event, Task }
 import ./sheet { Sheet, nothing_precedes_the_start }
 import ./strategy { Run }
 
-pub fn is_never_stuck(sheet: Sheet) -> Bool {
+pub fn is_certain(sheet: Sheet) -> Bool {
   claim every run: Run {
     if result and sheet.is_followed(run) { sheet.is_never_late(run) }
   }
@@ -31,7 +31,10 @@ pub fn is_never_stuck(sheet: Sheet) -> Bool {
 
     past = certain.extend(Reach(event, size))
     view = View { sheet, levels, past, to_come: due.extend(past) }
-    if not due.limits.all(limit => limit.from != event or view.is_ready_for(limit)) { return false }
+    if not due.limits.all(limit => limit.from != event or view.allows_when_due(limit)) {
+      return false
+    }
+
     prove every limit in due.limits {
       if limit.from == event { is_kept_in_turn(sheet, due.limits, levels, limit) }
     } by {
@@ -44,7 +47,7 @@ pub fn is_never_stuck(sheet: Sheet) -> Bool {
         prove past.holds(run)
         prove past.holds(cut_off(run, levels, limit))
         prove view.holds(run, limit)
-        prove sheet.is_ready(run, limit.to, due_at(limit, run))
+        prove sheet.allows(run, limit.to, due_at(limit, run))
       }
     }
   }
@@ -85,9 +88,9 @@ fn leads_forward(limit: Limit, levels: [Size]) -> Bool {
 type View { sheet: read Sheet, levels: [Size], past: read Reach, to_come: Reach }
 
 // Returns whether nothing holds an event back when this limit on it falls due.
-fn View.is_ready_for(self, limit: Limit) -> Bool {
+fn View.allows_when_due(self, limit: Limit) -> Bool {
   claim every run: Run {
-    if result and @holds(run, limit) { @sheet.is_ready(run, limit.to, due_at(limit, run)) }
+    if result and @holds(run, limit) { @sheet.allows(run, limit.to, due_at(limit, run)) }
   }
 
   @sheet.lines[limit.to].all(line => match line {

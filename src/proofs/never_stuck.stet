@@ -1,5 +1,5 @@
 // Shows that no limit can be the first to be missed.
-part of readiness
+part of never_stuck
 
 spec fn due_at(limit: Limit, run: Run) -> Int { run.time(limit.from) + limit.at_most }
 
