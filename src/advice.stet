@@ -61,32 +61,29 @@ spec fn shows_conflict(text: [u8], procedure: Procedure) -> Bool {
 // Answers for the rest of the day. Fails if every plan would rest on when a waived task ends.
 pub fn later(procedure: Procedure, log: Logbook) -> Advice {
   claim if succeeds { notes.announces_waivers(result.text, procedure) }
-  claim before plan_text.render_later(checked, now, _, events) {
-    now == log.now and is_safe_to_follow(checked.entries, events, procedure, log)
+  claim before plan_text.render_later(checked, rest) {
+    rest.is_of(procedure, log) and is_safe_to_follow(checked.entries, rest)
   }
 
   // Nothing is ready that the lines put at or after the end of a running task.
-  claim before plan_text.render_later(checked, _, _, events) {
-    ordering.waits_for_ends(checked.entries, events, procedure, log)
-      and every event in 0..procedure.names.size { log.has_happened(event) or events.has(event) }
+  claim before plan_text.render_later(checked, rest) {
+    ordering.waits_for_ends(checked.entries, rest)
   }
 
-  // A waiver is only refused if what's left defeats every strategy.
-  claim succeeds or any remainder.of(whole, known) returned rest {
-    identical(whole, procedure) and identical(known, log) and is_hopeless(rest.procedure)
-  }
-
-  // Staff are only told of a conflict if what's left defeats every strategy.
-  claim before conflict_text.render_later(_, _, _) {
-    any remainder.of(whole, known) returned rest {
-      identical(whole, procedure) and identical(known, log) and is_hopeless(rest.procedure)
-    }
-  }
+  // Staff are only refused a waiver, or told of a conflict, if what's left defeats every strategy.
+  claim succeeds or leaves_no_hope(procedure, log)
+  claim before conflict_text.render_later(_, _) { leaves_no_hope(procedure, log) }
 
   found = notes.find(procedure, log)
   ahead = look_ahead(procedure, log)
   text = notes.render(found, procedure, ahead.text)
   Advice { is_on_track: ahead.is_on_track and not found.any(note => note.kind == :missed), text }
+}
+
+spec fn leaves_no_hope(procedure: Procedure, log: Logbook) -> Bool {
+  any remainder.of(whole, known) returned rest {
+    identical(whole, procedure) and identical(known, log) and is_hopeless(rest.procedure)
+  }
 }
 
 // This ignores the lines that were missed.
@@ -102,22 +99,12 @@ fn look_ahead(procedure: Procedure, log: Logbook) -> Advice {
     }
   }
 
-  plan_the_rest(procedure, log)
-}
-
-fn plan_the_rest(whole: Procedure, log: Logbook) -> Advice {
-  rest = remainder.of(whole, log)
-  match verdict.reach(
-    rest.procedure,
-    entries => ordering.hold_back(entries, rest.events, whole, log),
-  ) {
+  rest = remainder.of(procedure, log)
+  match verdict.reach(rest.procedure, entries => ordering.hold_back(entries, rest)) {
     :controllable(checked) => Advice {
       is_on_track: true,
-      text: plan_text.render_later(checked, log.now, whole, rest.events),
+      text: plan_text.render_later(checked, rest),
     }
-    :defeated(found) => Advice {
-      is_on_track: false,
-      text: conflict_text.render_later(found, whole, log),
-    }
+    :defeated(found) => Advice { is_on_track: false, text: conflict_text.render_later(found, rest) }
   }
 }

@@ -3,6 +3,7 @@ import ./argument { Fact, Step }
 import ./conflict { Conflict }
 import ./logbook { Logbook }
 import ./procedure { Event, Procedure }
+import ./remainder { Remainder }
 import ./wording { minutes }
 
 const heading = "Not controllable: these lines defeat every strategy.\n\n"
@@ -18,20 +19,12 @@ pub fn render_first(found: Conflict) -> Text {
   text
 }
 
-// The conflict is in what's left of `whole`, given the log.
-pub fn render_later(found: Conflict, whole: Procedure, log: Logbook) -> Text {
+// The conflict is the remainder's. Its lines are followed by the log's entries for their events.
+pub fn render_later(found: Conflict, rest: Remainder) -> Text {
   lines = found.culprits.lines()
-  var text = "Minute {log.now}: these lines now defeat every strategy.\n\n"
-  text.add(quote_lines(whole, lines))
-
-  written = whole.only_lines(Set.of(lines))
-  var named = Set<Event>()
-  for gap in written.gaps { named.extend([gap.from, gap.to]) }
-  for task in written.tasks { named.extend([task.from, task.to]) }
-  for event, record in log.records {
-    if named.has(event) { text.add("  log line {record.line}: {record.statement}\n") }
-  }
-
+  var text = "Minute {rest.log.now}: these lines now defeat every strategy.\n\n"
+  text.add(quote_lines(rest.whole, lines))
+  text.add(quote_entries(rest.log, rest.whole.only_lines(Set.of(lines))))
   text
 }
 
@@ -54,6 +47,19 @@ fn quote_lines(procedure: Procedure, lines: [Int]) -> Text {
     invariant text == quotation(procedure, lines[..at])
 
     text.add("  {procedure.quote(line)}\n")
+  }
+
+  text
+}
+
+fn quote_entries(log: Logbook, culprits: Procedure) -> Text {
+  var named = Set<Event>()
+  for gap in culprits.gaps { named.extend([gap.from, gap.to]) }
+  for task in culprits.tasks { named.extend([task.from, task.to]) }
+
+  var text = ""
+  for event, record in log.records {
+    if named.has(event) { text.add("  log line {record.line}: {record.statement}\n") }
   }
 
   text

@@ -4,6 +4,7 @@ import ./logbook { Logbook }
 import ./notes { is_missed }
 import ./plan { Entry }
 import ./procedure { Event, Gap, Procedure, start }
+import ./remainder { Remainder }
 import ./strategy { Run }
 
 // What happened is fact, and every other event happens now or later.
@@ -54,20 +55,15 @@ pub spec fn from_now(run: Run, events: [Event], now: Int) -> Run {
   Run { times: events.map(event => if event == start { 0 } else { run.time(event) - now }) }
 }
 
-// Returns whether staff who follow a plan for these events, from now on, are never stuck and meet
+// Returns whether staff who follow the remainder's plan, from now on, are never stuck and meet
 // every line of the whole procedure that wasn't missed.
-pub spec fn is_safe_to_follow(
-  entries: [Entry],
-  events: [Event],
-  whole: Procedure,
-  log: Logbook,
-) -> Bool {
+pub spec fn is_safe_to_follow(entries: [Entry], rest: Remainder) -> Bool {
   every run: Run {
-    later = from_now(run, events, log.now)
-    if agrees_with_log(run, whole, log)
-        and unfinished_are_in_range(run, whole, log)
+    later = from_now(run, rest.in_whole, rest.log.now)
+    if agrees_with_log(run, rest.whole, rest.log)
+        and unfinished_are_in_range(run, rest.whole, rest.log)
         and (every entry in entries { follows_lines(later, entry.event, lines_of(entry)) }) {
-      keeps_every_line(later, entries) and meets_all_but_missed(run, whole, log)
+      keeps_every_line(later, entries) and meets_all_but_missed(run, rest.whole, rest.log)
     }
   }
 }

@@ -6,25 +6,68 @@ import ./logbook { Logbook }
 import ./notes { is_missed }
 import ./plan { Entry }
 import ./procedure { Event, Gap, Procedure }
+import ./remainder { Remainder }
 import ./summary { is_ready }
 
-// Has each ready event wait for the running tasks' ends that the lines put it at or after. The
-// entries are a remainder's, and `events` has their places in `whole`.
-pub fn hold_back(entries: [Entry], events: [Event], whole: Procedure, log: Logbook) -> List<Entry> {
-  claim waits_for_ends(result, events, whole, log)
+// Has each ready event in the remainder's plan wait for the running tasks' ends that the lines put
+// it at or after.
+pub fn hold_back(entries: [Entry], rest: Remainder) -> List<Entry> {
+  claim waits_for_ends(result, rest)
 
-  next = successors(whole, log)
-  followers = events.map(end => if ends_running_task(end, whole, log) {
-    followers_of(end, next)
-  } else {
-    Set<Event>()
-  })
-
+  order = Order.of(rest)
   entries.map(entry => if is_ready(entry) {
-    held(entry, events[entry.event], followers)
+    held(entry, order.ends_before(entry.event))
   } else {
     entry
   })
+}
+
+// The instructions stay in the order of their anchors.
+fn held(entry: Entry, ends: [Event]) -> Entry {
+  claim result.event == entry.event
+  claim if is_ready(result) { ends.is_empty() }
+
+  :chosen(given) = entry.timing else return entry
+  var instructions = copy given
+  for end in ends {
+    at = instructions.find_where(other => other is :within(anchor, _) and anchor > end)
+    instructions.insert(at else instructions.size, :after(end, 0, none))
+  }
+
+  Entry { ..entry, timing: :chosen(instructions) }
+}
+
+// Only this type uses both numberings. The functions above take the remainder's events, and those
+// after its methods take the whole procedure's. It has a set of followers for each of the
+// remainder's events, which is empty unless that event ends a running task.
+type Order { rest: read Remainder, followers_in_whole: List<Set<Event>> }
+
+fn Order.of(rest: Remainder) -> Order {
+  next = successors(rest.whole, rest.log)
+  followers_in_whole = rest.in_whole.map(
+    end_in_whole => if ends_running_task(end_in_whole, rest.whole, rest.log) {
+      followers_of(end_in_whole, next)
+    } else {
+      Set<Event>()
+    }
+  )
+
+  Order { rest, followers_in_whole }
+}
+
+// Returns the running tasks' ends that the lines put this event at or after.
+fn Order.ends_before(self, event: Event) -> List<Event> {
+  claim if result.is_empty() {
+    every followers in @followers_in_whole { not followers.has(@rest.in_whole[event]) }
+  }
+
+  event_in_whole = @rest.in_whole[event]
+  var ends = List<Event>()
+  for end, followers in @followers_in_whole {
+    if followers.has(event_in_whole) { ends.push(end) }
+  }
+
+  ends
 }
 
 fn ends_running_task(event: Event, procedure: Procedure, log: Logbook) -> Bool {
@@ -70,23 +113,4 @@ fn followers_of(end: Event, next: [List<Event>]) -> Set<Event> {
   }
 
   found
-}
-
-// `event` is the entry's place in the whole procedure. The instructions stay in the order of their
-// anchors.
-fn held(entry: Entry, event: Event, followers: [Set<Event>]) -> Entry {
-  claim result.event == entry.event
-  claim if is_ready(result) {
-    every later in followers { not later.has(event) }
-  }
-
-  :chosen(given) = entry.timing else return entry
-  var instructions = copy given
-  for end, later in followers {
-    if not later.has(event) { continue }
-    at = instructions.find_where(other => other is :within(anchor, _) and anchor > end)
-    instructions.insert(at else instructions.size, :after(end, 0, none))
-  }
-
-  Entry { ..entry, timing: :chosen(instructions) }
 }

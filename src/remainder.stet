@@ -7,12 +7,27 @@ import ./notes { is_missed, is_overdue }
 import ./procedure { Event, Gap, Minutes, Procedure, Task, start }
 import ./strategy { Run }
 
+// Events are numbered in two ways. `whole` and `log` number them as the file does. `procedure` has
+// its own numbers, which its plan or conflict uses too. `in_whole` turns those into the file's.
 pub data Remainder {
+  whole: read Procedure,
+  log: read Logbook,
   // It has only the events still to come. Its gaps and tasks keep their lines, and those that were
   // timed from a logged event are timed from its start.
   procedure: Procedure,
-  // Where each of its events is in the whole procedure.
-  events: List<Event>,
+  in_whole: List<Event>,
+}
+
+// Returns whether it was worked out from these, and has every event that's still to come.
+pub spec fn Remainder.is_of(self, whole: Procedure, log: Logbook) -> Bool {
+  identical(@whole, whole)
+    and identical(@log, log)
+    and every event in 0..whole.names.size { log.has_happened(event) or @in_whole.has(event) }
+}
+
+// Returns the whole procedure's task that this one is the rest of.
+pub fn Remainder.task_in_whole(self, task: Task) -> Task {
+  @whole.task_ending_at(@in_whole[task.to]) else panic("a remainder has no new task")
 }
 
 pub fn of(whole: Procedure, log: Logbook) -> Remainder {
@@ -21,7 +36,7 @@ pub fn of(whole: Procedure, log: Logbook) -> Remainder {
   // No range is narrowed: its tasks may end at just the minutes that the unfinished ones still may.
   claim every run: Run {
     if agrees_with_log(run, whole, log) {
-      is_possible(from_now(run, result.events, log.now), result.procedure)
+      is_possible(from_now(run, result.in_whole, log.now), result.procedure)
         == unfinished_are_in_range(run, whole, log)
     }
   }
@@ -29,23 +44,23 @@ pub fn of(whole: Procedure, log: Logbook) -> Remainder {
   // It asks for no more and no less than the lines that weren't missed.
   claim every run: Run {
     if agrees_with_log(run, whole, log) and unfinished_are_in_range(run, whole, log) {
-      from_now(run, result.events, log.now).succeeds_at(result.procedure)
+      from_now(run, result.in_whole, log.now).succeeds_at(result.procedure)
         == meets_all_but_missed(run, whole, log)
     }
   }
 
-  claim every event in 0..whole.names.size { log.has_happened(event) or result.events.has(event) }
+  claim result.is_of(whole, log)
 
-  (events, ids) = renumber(whole, log)
+  (in_whole, ids) = renumber(whole, log)
   procedure = Procedure {
-    names: events.map(event => whole.names[event]),
+    names: in_whole.map(event => whole.names[event]),
     gaps: whole.gaps.filter_map(gap => rest_of_gap(gap, log, ids)),
     tasks: whole.tasks.filter_map(task => rest_of_task(task, log, ids)),
     statements: whole.statements,
     waivers: whole.waivers,
   }
 
-  Remainder { procedure, events }
+  Remainder { whole, log, procedure, in_whole }
 }
 
 // Returns whether `later` is the rest of the run, with its events renumbered and counted from now.

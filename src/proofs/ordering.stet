@@ -26,18 +26,15 @@ spec fn leads_to(
 }
 
 // Returns whether no chain of lines leads from a running task's end to an event that's ready.
-pub spec fn waits_for_ends(
-  entries: [Entry],
-  events: [Event],
-  whole: Procedure,
-  log: Logbook,
-) -> Bool {
+pub spec fn waits_for_ends(entries: [Entry], rest: Remainder) -> Bool {
   every entry in entries {
-    every end in events {
+    every end_in_whole in rest.in_whole {
       if is_ready(entry)
-          and ends_running_task(end, whole, log)
-          and events.get(entry.event) is some(event) {
-        every chain: List<Event> { not leads_to(chain, end, event, whole, log) }
+          and ends_running_task(end_in_whole, rest.whole, rest.log)
+          and rest.in_whole.get(entry.event) is some(event_in_whole) {
+        every chain: List<Event> {
+          not leads_to(chain, end_in_whole, event_in_whole, rest.whole, rest.log)
+        }
       }
     }
   }
