@@ -1,10 +1,11 @@
 // Reads the procedure language, which README.md describes.
 import unicode
-import ./procedure { Event, Gap, Procedure, SignedMinutes, Task, max_minutes, start }
+import ./procedure { Event, Gap, Procedure, SignedMinutes, Task, start }
 import ./source {
   declares, drops_nothing, has_statements_of, is_as_written, lines_in, read_differently, says_gap,
   says_range, says_task, statement_of, words_of,
 }
+import ./syntax { Problem, parse_signed_minutes, split_lines, statement_in }
 
 // `line` is none if the mistake is in the file as a whole.
 pub data Mistake { line: Int?, message: Text }
@@ -15,7 +16,6 @@ pub Mistake is Shown {
   }
 }
 
-pub data BadLine { message: Text }
 type Range { least: SignedMinutes, most: SignedMinutes? }
 
 type Parser {
@@ -26,11 +26,6 @@ type Parser {
   claim every _, event in @events { event < @procedure.names.size }
   claim every event, name in @procedure.names { @events.get(key_of(name)) == event }
   claim every task in @procedure.tasks { not task.is_waived() }
-
-const byte_order_mark = "\u{feff}"
-
-// Besides LF, these are all that end a line in Unicode.
-const other_line_breaks: List<Text> = ["\r", "\u{b}", "\u{c}", "\u{85}", "\u{2028}", "\u{2029}"]
 
 // Fails with the first mistake.
 pub fn parse(source: [u8]) -> Procedure {
@@ -55,26 +50,6 @@ pub fn parse(source: [u8]) -> Procedure {
   }
 
   take parser.procedure
-}
-
-pub fn split_lines(source: [u8]) -> List<[u8]> {
-  claim result == lines_in(source)
-
-  (source.strip_prefix(byte_order_mark) else source).split('\n').list()
-}
-
-pub fn statement_in(bytes: [u8]) -> Text {
-  claim if succeeds { result == statement_of(bytes) }
-
-  line = bytes.trim()
-
-  // In a file whose lines end some other way, a comment would hide those after it.
-  if other_line_breaks.any(line_break => line.contains(line_break)) {
-    fail BadLine { message: "lines have to end with LF or CR LF" }
-  }
-
-  statement = line.cut('#').0.trim().utf8() else fail BadLine { message: "this line isn't UTF-8" }
-  statement.words().list().join(" ")
 }
 
 fn Parser.add_line(edit self, bytes: [u8], line: Int) {
@@ -103,7 +78,7 @@ fn Parser.add_statement(edit self, words: [Str], line: Int) {
 
   keyword = words[0]
   if @events.is_empty() != (keyword == "start") {
-    fail BadLine { message: "a procedure has one `start NAME`, before its other statements" }
+    fail Problem { message: "a procedure has one `start NAME`, before its other statements" }
   }
 
   match words {
@@ -117,7 +92,7 @@ fn Parser.add_statement(edit self, words: [Str], line: Int) {
       @add_gap(@event(from), @event(to), parse_range(words[5..]), line)
     ["deadline", name, ":", minute] =>
       @add_gap(start, @event(name), parse_range(["at", "most", minute]), line)
-    else => fail BadLine { message: "expected {expected_form(keyword)}" }
+    else => fail Problem { message: "expected {expected_form(keyword)}" }
   }
 }
 
@@ -155,12 +130,12 @@ fn expected_form(keyword: Str) -> Text {
 
 fn Parser.add_event(edit self, name: Str) {
   if not is_name(name) {
-    fail BadLine { message: "a name is made of letters, digits and _ - ' ." }
+    fail Problem { message: "a name is made of letters, digits and _ - ' ." }
   }
 
   key = key_of(name)
   if @events.has(key) {
-    fail BadLine { message: "there's already an event named {name}" }
+    fail Problem { message: "there's already an event named {name}" }
   }
 
   @events[key] = @procedure.names.size
@@ -192,20 +167,20 @@ fn is_name(word: Str) -> Bool {
 
 fn Parser.event(self, name: Str) -> Event {
   key = key_of(name)
-  event = @events.get(key) else fail BadLine { message: "no event named {name} is declared above" }
+  event = @events.get(key) else fail Problem { message: "no event named {name} is declared above" }
   check_spelling(name, @procedure.names[event])
   event
 }
 
 pub fn check_spelling(name: Str, declared: Str) {
   if declared != name {
-    fail BadLine { message: "{name} is typed another way where it's declared: copy it from there" }
+    fail Problem { message: "{name} is typed another way where it's declared: copy it from there" }
   }
 }
 
 fn Parser.add_gap(edit self, from: Event, to: Event, range: Range, line: Int) {
   if from == to {
-    fail BadLine { message: "{@procedure.names[to]} is timed from itself" }
+    fail Problem { message: "{@procedure.names[to]} is timed from itself" }
   }
 
   @procedure.gaps.push(Gap { from, to, least: range.least, most: range.most, line })
@@ -214,7 +189,7 @@ fn Parser.add_gap(edit self, from: Event, to: Event, range: Range, line: Int) {
 fn Parser.add_choice(edit self, from: Event, to: Event, range: Range, line: Int) {
   if @procedure.task_ending_at(to) is some(task) {
     name = @procedure.names[to]
-    fail BadLine { message: "staff can't choose when {name} happens: line {task.line} observes it" }
+    fail Problem { message: "staff can't choose when {name} happens: line {task.line} observes it" }
   }
 
   @add_gap(from, to, range, line)
@@ -222,19 +197,19 @@ fn Parser.add_choice(edit self, from: Event, to: Event, range: Range, line: Int)
 }
 
 fn Parser.add_task(edit self, from: Event, to: Event, range: Range, line: Int) {
-  longest = range.most else fail BadLine { message: "an observed task needs a longest time" }
+  longest = range.most else fail Problem { message: "an observed task needs a longest time" }
   name = @procedure.names[to]
-  if to == start { fail BadLine { message: "a task can't end at the start" } }
+  if to == start { fail Problem { message: "a task can't end at the start" } }
   if @procedure.task_ending_at(to) is some(task) {
-    fail BadLine { message: "{name} already ends the task on line {task.line}" }
+    fail Problem { message: "{name} already ends the task on line {task.line}" }
   }
 
   if @chosen_at.get(to) is some(choice) {
-    fail BadLine { message: "{name} can't be observed: line {choice} has staff choose it" }
+    fail Problem { message: "{name} can't be observed: line {choice} has staff choose it" }
   }
 
   if @first_cause(from) == to {
-    fail BadLine { message: "this task could only begin once it had ended" }
+    fail Problem { message: "this task could only begin once it had ended" }
   }
 
   @procedure.tasks.push(Task { from, to, shortest: range.least, longest, line })
@@ -249,7 +224,7 @@ fn Parser.first_cause(self, event: Event) -> Event {
 
 fn parse_duration(words: [Str]) -> Range {
   range = parse_range(words)
-  if range.least < 0 { fail BadLine { message: "a duration can't be negative" } }
+  if range.least < 0 { fail Problem { message: "a duration can't be negative" } }
   range
 }
 
@@ -257,35 +232,22 @@ fn parse_range(words: [Str]) -> Range {
   claim if succeeds { says_range(words, result.least, result.most) }
 
   range = match words {
-    [least, "to", most] => Range { least: parse_minutes(least), most: parse_minutes(most) }
-    ["exactly", time] => Range { least: parse_minutes(time), most: parse_minutes(time) }
-    ["at", "least", least] => Range { least: parse_minutes(least), most: none }
-    ["at", "most", most] => Range { least: 0, most: parse_minutes(most) }
-    else => fail BadLine { message: "expected `N to N`, `exactly N`, `at least N` or `at most N`" }
+    [least, "to", most] => Range {
+      least: parse_signed_minutes(least),
+      most: parse_signed_minutes(most),
+    }
+    ["exactly", time] => Range {
+      least: parse_signed_minutes(time),
+      most: parse_signed_minutes(time),
+    }
+    ["at", "least", least] => Range { least: parse_signed_minutes(least), most: none }
+    ["at", "most", most] => Range { least: 0, most: parse_signed_minutes(most) }
+    else => fail Problem { message: "expected `N to N`, `exactly N`, `at least N` or `at most N`" }
   }
 
   if range.most is some(most) and most < range.least {
-    fail BadLine { message: "the range from {range.least} to {most} is empty" }
+    fail Problem { message: "the range from {range.least} to {most} is empty" }
   }
 
   range
-}
-
-pub fn parse_minutes(word: Str) -> SignedMinutes {
-  if has_leading_zero(word) {
-    fail BadLine {
-      message: "{word} has a leading zero: write a count of minutes, not a clock time",
-    }
-  }
-
-  if word.to_int() is some(number) and SignedMinutes.of(number) is some(minutes) { return minutes }
-  fail BadLine {
-    message: "expected whole minutes, up to {max_minutes.with_commas()}, but found {word}",
-  }
-}
-
-// This is false for a word that isn't a whole number, such as 0.5.
-fn has_leading_zero(word: Str) -> Bool {
-  digits = word.strip_prefix("-") else word.trim_prefix("+")
-  digits.size >= 2 and digits.starts_with("0") and digits.bytes.all(byte => byte.is_digit())
 }

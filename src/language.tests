@@ -224,13 +224,6 @@ test "a number with a leading zero is refused wherever it stands" {
   }
 }
 
-test "zero and other counts of minutes are read, with or without a sign" {
-  for minutes in 0..=2400 {
-    expect parse_minutes("{minutes}") == minutes and parse_minutes("+{minutes}") == minutes
-    expect parse_minutes("-{minutes}") == -minutes
-  }
-}
-
 test "a word that isn't a whole number isn't said to have a leading zero" {
   word = each("0.5", "01.30", "0600Z", "-+05", "-")
   expect mistake_after_events("deadline a: {word}")

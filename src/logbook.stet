@@ -1,7 +1,8 @@
 // Reads the log of all that has happened so far, which README.md describes.
-import ./language { BadLine }
+import ./language
 import ./procedure { Event, Minutes, Procedure, start }
 import ./source { lines_in, says_time, statement_of }
+import ./syntax { Problem }
 
 pub data Mistake { line: Int, message: Text }
 
@@ -58,7 +59,7 @@ pub fn parse(source: [u8], procedure: Procedure, now: Minutes) -> Logbook {
   for event, name in procedure.names { events[language.key_of(name)] = event }
 
   var log = Logbook { now }
-  lines = language.split_lines(source)
+  lines = syntax.split_lines(source)
   for index, bytes in lines {
     invariant log.now == now and log.is_read_from(lines[..index], procedure.names)
 
@@ -72,12 +73,6 @@ pub fn parse(source: [u8], procedure: Procedure, now: Minutes) -> Logbook {
   log
 }
 
-// Reads a minute of the shift, in the log or after --now.
-pub fn parse_minute(word: Str) -> Minutes {
-  Minutes.of(language.parse_minutes(word))
-    else fail BadLine { message: "minute {word} is before the start" }
-}
-
 // `events` has each event by the key of its name.
 fn Logbook.add_line(
   edit self,
@@ -86,24 +81,24 @@ fn Logbook.add_line(
   names: [Text],
   events: Map<List<Char>, Event>,
 ) {
-  statement = language.statement_in(bytes)
+  statement = syntax.statement_in(bytes)
   if statement.is_empty() { return }
   words = statement.words().list()
-  [name, "at", number] = words else fail BadLine { message: "expected `EVENT at MINUTE`" }
+  [name, "at", number] = words else fail Problem { message: "expected `EVENT at MINUTE`" }
   event = events.get(language.key_of(name))
-    else fail BadLine { message: "no event named {name} is declared in the procedure" }
+    else fail Problem { message: "no event named {name} is declared in the procedure" }
   language.check_spelling(name, names[event])
   if event == start {
-    fail BadLine { message: "{name} is the start, which is always at minute 0: leave it out" }
+    fail Problem { message: "{name} is the start, which is always at minute 0: leave it out" }
   }
 
   if @records.get(event) is some(earlier) {
-    fail BadLine { message: "{name} is already listed on line {earlier.line}" }
+    fail Problem { message: "{name} is already listed on line {earlier.line}" }
   }
 
-  minute = parse_minute(number)
+  minute = syntax.parse_time_in_shift(number)
   if minute > @now {
-    fail BadLine { message: "minute {minute} is after now, minute {@now}" }
+    fail Problem { message: "minute {minute} is after now, minute {@now}" }
   }
 
   @records[event] = Record { minute, line, statement }

@@ -9,6 +9,7 @@ import ./logbook { Logbook }
 import ./notes
 import ./procedure { Procedure }
 import ./source { drops_nothing, has_statements_of, is_as_written, lines_in }
+import ./syntax
 import ./waiver
 
 // Checks whether staff can meet a procedure's deadlines, however long its observed tasks take.
@@ -81,7 +82,7 @@ BadNow is Shown {
 
 // Fails if an input can't be read or used.
 fn answer(options: Options) -> Advice {
-  now = options.now.map(word => logbook.parse_minute(word)) catch e {
+  now = options.now.map(word => syntax.parse_time_in_shift(word)) catch e {
     fail BadNow { message: e.message }
   }
 
