@@ -1,5 +1,6 @@
 // Reads the procedure language, which README.md describes.
 import unicode
+import ./directory { Directory }
 import ./procedure { Event, Gap, Procedure, SignedMinutes, Task, start }
 import ./source {
   declares, drops_nothing, has_statements_of, is_as_written, lines_in, read_differently, says_gap,
@@ -20,11 +21,10 @@ type Range { least: SignedMinutes, most: SignedMinutes? }
 
 type Parser {
   procedure: Procedure = Procedure {},
-  events: Map<List<Char>, Event> = Map(),  // by the `key_of` its name
-  chosen_at: Map<Event, Int> = Map(),      // the line of a `choose` that ends at the event
+  directory: Directory = Directory(),
+  chosen_at: Map<Event, Int> = Map(),  // the line of a `choose` that ends at the event
 }
-  claim every _, event in @events { event < @procedure.names.size }
-  claim every event, name in @procedure.names { @events.get(key_of(name)) == event }
+  claim @directory.names == @procedure.names and @directory.finds_every_name()
   claim every task in @procedure.tasks { not task.is_waived() }
 
 // Fails with the first mistake.
@@ -45,7 +45,7 @@ pub fn parse(source: [u8]) -> Procedure {
     parser.add_line(bytes, line) catch e { fail Mistake { line, message: e.message } }
   }
 
-  if parser.events.is_empty() {
+  if parser.procedure.names.is_empty() {
     fail Mistake { line: none, message: "the procedure is empty: begin it with `start NAME`" }
   }
 
@@ -77,7 +77,7 @@ fn Parser.add_statement(edit self, words: [Str], line: Int) {
   claim if succeeds { adds(old @procedure, @procedure, words, line) }
 
   keyword = words[0]
-  if @events.is_empty() != (keyword == "start") {
+  if @procedure.names.is_empty() != (keyword == "start") {
     fail Problem { message: "a procedure has one `start NAME`, before its other statements" }
   }
 
@@ -133,19 +133,8 @@ fn Parser.add_event(edit self, name: Str) {
     fail Problem { message: "a name is made of letters, digits and _ - ' ." }
   }
 
-  key = key_of(name)
-  if @events.has(key) {
-    fail Problem { message: "there's already an event named {name}" }
-  }
-
-  @events[key] = @procedure.names.size
+  @directory.add(name)
   @procedure.names.push(name)
-}
-
-// A name's key is the same however its accents were typed, and whether a glottal stop was typed as
-// an apostrophe, an ʻokina or a modifier letter apostrophe.
-pub fn key_of(name: Str) -> List<Char> {
-  unicode.nfc(name).char_list().map(char => if char is '\u{2bb}' | '\u{2bc}' { '\'' } else { char })
 }
 
 // Many scripts need marks as well as letters, such as a vowel sign, or a macron that's typed by
@@ -166,16 +155,7 @@ fn is_name(word: Str) -> Bool {
 }
 
 fn Parser.event(self, name: Str) -> Event {
-  key = key_of(name)
-  event = @events.get(key) else fail Problem { message: "no event named {name} is declared above" }
-  check_spelling(name, @procedure.names[event])
-  event
-}
-
-pub fn check_spelling(name: Str, declared: Str) {
-  if declared != name {
-    fail Problem { message: "{name} is typed another way where it's declared: copy it from there" }
-  }
+  @directory.find(name) else fail Problem { message: "no event named {name} is declared above" }
 }
 
 fn Parser.add_gap(edit self, from: Event, to: Event, range: Range, line: Int) {

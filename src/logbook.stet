@@ -1,5 +1,5 @@
 // Reads the log of all that has happened so far, which README.md describes.
-import ./language
+import ./directory { Directory }
 import ./procedure { Event, Minutes, Procedure, start }
 import ./source { lines_in, says_time, statement_of }
 import ./syntax { Problem }
@@ -55,39 +55,27 @@ pub fn parse(source: [u8], procedure: Procedure, now: Minutes) -> Logbook {
 
   claim if succeeds { result.has_beginnings(procedure) }
 
-  var events = Map<List<Char>, Event>()
-  for event, name in procedure.names { events[language.key_of(name)] = event }
-
+  directory = Directory.of(procedure.names)
   var log = Logbook { now }
   lines = syntax.split_lines(source)
   for index, bytes in lines {
     invariant log.now == now and log.is_read_from(lines[..index], procedure.names)
 
     line = index + 1
-    log.add_line(bytes, line, procedure.names, events) catch e {
-      fail Mistake { line, message: e.message }
-    }
+    log.add_line(bytes, line, directory) catch e { fail Mistake { line, message: e.message } }
   }
 
   log.check_beginnings(procedure)
   log
 }
 
-// `events` has each event by the key of its name.
-fn Logbook.add_line(
-  edit self,
-  bytes: [u8],
-  line: Int,
-  names: [Text],
-  events: Map<List<Char>, Event>,
-) {
+fn Logbook.add_line(edit self, bytes: [u8], line: Int, directory: Directory) {
   statement = syntax.statement_in(bytes)
   if statement.is_empty() { return }
   words = statement.words().list()
   [name, "at", number] = words else fail Problem { message: "expected `EVENT at MINUTE`" }
-  event = events.get(language.key_of(name))
+  event = directory.find(name)
     else fail Problem { message: "no event named {name} is declared in the procedure" }
-  language.check_spelling(name, names[event])
   if event == start {
     fail Problem { message: "{name} is the start, which is always at minute 0: leave it out" }
   }
