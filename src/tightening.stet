@@ -194,8 +194,9 @@ fn Bounds.add(edit self, take reason: Reason) {
 }
 
 // Tightens each bound that a chain through the new fact beats. That can only happen in a row that
-// gains on the fact's end, and in a column that the fact's own row gains on.
-fn Bounds.spread(edit self, fact: Fact, link: StepId?) {
+// gains on the fact's end, and in a column that the fact's own row gains on. It's the hot
+// loop, so it's inline, as `gains` is.
+inline fn Bounds.spread(edit self, fact: Fact, link: StepId?) {
   end = @column(fact)
   gains = @gains(fact)
   for edit row in @rows {
@@ -210,7 +211,7 @@ fn Bounds.spread(edit self, fact: Fact, link: StepId?) {
 }
 
 // Returns the columns in a new fact's own row that it tightens, and their new bounds.
-fn Bounds.gains(self, fact: Fact) -> List<(Int, Int)> {
+inline fn Bounds.gains(self, fact: Fact) -> List<(Int, Int)> {
   // No chain goes on from a fact that supposes a slow task.
   if fact.slow_task is not none { return [(@column(fact), fact.at_most)] }
   var gains = List<(Int, Int)>()
