@@ -1,12 +1,14 @@
 // These tests run the real main on a simulated machine.
 import random
-import server/scenarios { CommandResult, run_command, start_command, write_file }
+import server/scenarios { CommandResult, read_file, run_command, start_command, write_file }
 import ./game
 import ./samples { source_with }
 import ./shifts
 
 const sounding: [u8] = embed "../examples/sounding.txt"
 const foresight: [u8] = embed "../examples/foresight.txt"
+const examples = embed "../examples/"
+const readme: [u8] = embed "../README.md"
 
 const flight = """
     start shift
@@ -37,6 +39,25 @@ fn refused_flight(line: Int, quotes: [Str]) -> CommandResult {
     "--waive: line {line} is a task that hasn't ended, and a plan without it would have staff time "
       + "burst, which they can only observe. These lines stand in the way:\n  {quotes.join("\n  ")}"
   )
+}
+
+// In README.md, a command follows `$ `, and what it prints runs to the next one or the block's end.
+test "README.md's example runs as shown" with scenarios {
+  transcripts = readme.utf8_lossy().split_text("\n$ ").map(part => copy part)[1..]
+  expect transcripts.size == 7
+  with_tool(() => {
+    for (name, contents) in examples { write_file("examples/{name}", contents) }
+    for transcript in transcripts {
+      (command, some(shown)) = transcript.cut_text("```").0.cut('\n') else panic("nothing is shown")
+      printed = match command.cut(' ') {
+        ("cat", some(path)) => read_file(path) else panic("there's no {path}")
+        ("tmp/deadlines", some(arguments)) => run_command(arguments).stdout
+        else => panic("{command} isn't a known command")
+      }
+
+      expect printed == shown
+    }
+  })
 }
 
 test "the balloon flight has a plan" with scenarios {

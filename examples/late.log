@@ -1,0 +1,1 @@
+release at 58    # held for a squall
