@@ -24,7 +24,7 @@ pub data Task { from: Event, to: Event, shortest: Minutes, longest: Minutes?, li
 
 pub fn Task.takes_no_time(self) -> Bool { @longest == 0 }
 
-// Waiving a task sets aside its range, but staff still only observe its end. It has three forms:
+// A waived task loses its range, but staff still only observe its end. It shows in three places:
 //
 // - Its line is in `Procedure.waivers`, as a waived gap's is. That only affects the wording.
 // - It stays in `Procedure.tasks`, with a `shortest` of 0 and no `longest`. This is what it means,
@@ -35,8 +35,8 @@ pub fn Task.takes_no_time(self) -> Bool { @longest == 0 }
 // at that one really are hopeless, and a plan's check never uses it.
 //
 // Nor is it printed. It only gets into facts that suppose the task to be slow. A plan leaves out
-// those waits, and has the event follow the task's end instead. A conflict never has a waived task,
-// and a refusal shows no argument.
+// those waits, and has the event follow the task's end instead. A conflict that has a waived task
+// is a refusal, which shows no argument.
 pub fn Task.is_waived(self) -> Bool { @longest is none }
 
 // Returns how long the task is supposed to take when it's slow.

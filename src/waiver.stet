@@ -1,4 +1,4 @@
-// Sets aside the lines that staff waive.
+// Sets aside the lines that staff waive. `Task.is_waived` says what becomes of a waived task.
 import ./argument { Step }
 import ./conflict { Conflict }
 import ./conflict_text
