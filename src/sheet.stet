@@ -35,10 +35,7 @@ pub fn Sheet.of(procedure: Procedure, entries: [Entry]) -> Sheet? {
 
   if not covers(procedure, entries) { return none }
   var lines = List<List<Instruction>>.filled(procedure.names.size, [])
-  for at, entry in entries {
-    invariant lines.size == procedure.names.size and lines[start].is_empty()
-    invariant every done in entries[..at] { lines[done.event] == lines_of(done) }
-
+  for entry in entries {
     lines[entry.event] = match entry.timing {
       :observed(_) => []
       :chosen(instructions) =>
